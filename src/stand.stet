@@ -1,0 +1,117 @@
+// A taxi stand as its operator describes it: who comes, in what boats they leave, and the rules to
+// compare.
+import json { Json }
+import unicode
+
+pub type Positive = Int where 1 <= it, "must be 1 or more"
+pub type Count = Int where 0 <= it, "can't be negative"
+pub type Name = Text where not it.is_blank(), "can't be blank"
+pub type Hundredths = Decimal(2)
+pub type Percent = Hundredths where 0 <= it <= 100, "must be from 0 to 100"
+
+// A type of party. Its share is how often it comes, compared with the other types' shares.
+pub data Party is Json { name: Name, people: Positive, bags: Count, share: Positive }
+
+pub data Boat is Json { name: Name, seats: Positive, bags: Count }
+
+// Which party is called, if several could be. Of two that are as large, it's the earlier.
+pub type Pick = first | largest
+
+// Who may step ahead when the party at the front doesn't fit.
+pub data Rule is Json {
+  name: Name,
+  window: Positive,       // how many parties are in view, counting the one at the front
+  max_people: Positive?,  // no larger party is called forward
+  max_passes: Count?,     // nobody steps ahead of a party that's been passed this many times
+  pick: Pick = :first,
+}
+
+// What the operator will accept of a rule.
+pub data Allowance is Json {
+  passes: Count,      // the most times that any one party may be passed over
+  percent: Percent?,  // the highest chance of being passed over that any type of party may have
+}
+
+// The input file, before its parts have been checked against each other.
+pub data Description is Json {
+  parties: List<Party>,
+  boats: List<Boat>,
+  rules: List<Rule>,
+  allowed: Allowance,
+}
+
+pub type Problem = no_parties | no_boats | too_large(Party) | repeated_name(Text) | shares_overflow
+
+pub fn Problem.message(self) -> Text {
+  match self {
+    :no_parties => "there has to be at least one type of party"
+    :no_boats => "there has to be at least one boat"
+    :too_large(party) => {
+      people = party.people.with_noun("person", "people")
+      bags = party.bags.with_noun("bag", "bags")
+      "no boat can carry the party \"{party.name}\", of {people} with {bags}"
+    }
+    :repeated_name(name) => "the name \"{name}\" is already taken"
+    :shares_overflow => "the shares add up to more than {Int.max_value()}"
+  }
+}
+
+// The rule that the others are measured against.
+pub const strict_order = Rule { name: "strict order", window: 1, max_people: none, max_passes: 0 }
+
+pub type Stand {
+  pub readonly parties: List<Party>,
+  pub readonly boats: List<Boat>,  // They come in turn.
+  pub readonly rules: List<Rule>,  // The first is strict order.
+  pub readonly allowed: Allowance,
+}
+  claim @parties.size > 0 and @boats.size > 0
+  claim @rules.size > 0 and @rules[0] == strict_order
+  claim every party in @parties {
+    any boat in @boats { party.people <= boat.seats and party.bags <= boat.bags }
+  }
+
+pub fn Stand.new(description: Description) -> Stand {
+  // A party is only called too large if it's too large for each boat.
+  claim if fails Problem.too_large(party) {
+    description.parties.has(party)
+      and every boat in description.boats { party.people > boat.seats or party.bags > boat.bags }
+  }
+
+  // No party is quietly left out, and no limit is changed.
+  claim if succeeds {
+    result.parties == description.parties
+      and result.boats == description.boats
+      and result.rules == [strict_order] + description.rules
+      and result.allowed == description.allowed
+  }
+
+  Description { parties, boats, allowed, .. } = description
+  if parties.is_empty() { fail Problem.no_parties }
+  if boats.is_empty() { fail Problem.no_boats }
+  if parties.first_where(party => not boats.any(boat => boat.can_carry(party))) is some(party) {
+    fail Problem.too_large(party)
+  }
+
+  var rules: List<Rule> = [strict_order]
+  rules.extend(description.rules)
+  for names in [parties.map(p => p.name), boats.map(b => b.name), rules.map(r => r.name)] {
+    if first_repeat(names) is some(name) { fail Problem.repeated_name(name) }
+  }
+
+  if parties.sum(party => i128(party.share)) > Int.max_value() { fail Problem.shares_overflow }
+  Stand { parties, boats, rules, allowed }
+}
+
+fn Boat.can_carry(self, party: Party) -> Bool { party.people <= @seats and party.bags <= @bags }
+
+fn first_repeat(names: [Name]) -> Text? {
+  var seen = Set<Text>()
+  for name in names {
+    if not seen.add(unicode.name_key(name)) { return name }
+  }
+
+  none
+}
+
+pub fn read(source: [u8]) -> Stand { Stand.new(json.decode_strict<Description>(source)) }

@@ -1,0 +1,65 @@
+const example = `
+  {
+    "parties": [{"name": "couple", "people": 2, "bags": 3, "share": 1}],
+    "boats": [{"name": "taxi", "seats": 2, "bags": 3}],
+    "rules": [{"name": "next", "window": 2}],
+    "allowed": {"passes": 1, "percent": 12.5}
+  }
+  `
+
+// Returns why the example is refused after an edit, or none if it's accepted.
+fn refusal(before: Str, after: Str) -> Text? {
+  _ = read(example.replace(before, after)) catch e {
+    return match e {
+      Problem(problem) => problem.message()
+      json.Error(error) => "{error}"
+    }
+  }
+
+  none
+}
+
+test "a party that exactly fills a boat is accepted, and strict order comes first" {
+  expect read(example).rules.map(rule => rule.name) == ["strict order", "next"]
+}
+
+test "a party with one person or one bag too many is rejected" {
+  expect refusal(`"seats": 2`, `"seats": 1`)
+    == `no boat can carry the party "couple", of 2 people with 3 bags`
+  expect refusal(`"bags": 3, "share"`, `"bags": 4, "share"`)
+    == `no boat can carry the party "couple", of 2 people with 4 bags`
+}
+
+test "a party needs its seats and its luggage room on the same boat" {
+  taxi = `{"name": "taxi", "seats": 2, "bags": 3}`
+  lopsided = `{"name": "a", "seats": 9, "bags": 2}, {"name": "b", "seats": 1, "bags": 9}`
+  expect refusal(taxi, lopsided) == `no boat can carry the party "couple", of 2 people with 3 bags`
+  expect refusal(taxi, "{lopsided}, {taxi}") is none
+}
+
+test "empty lists, repeated names and shares that overflow are rejected" {
+  couple = `{"name": "couple", "people": 2, "bags": 3, "share": 1}`
+  crowd = `{"name": "crowd", "people": 1, "bags": 0, "share": 9223372036854775807}`
+  expect refusal(couple, "") == "there has to be at least one type of party"
+  expect refusal(`{"name": "taxi", "seats": 2, "bags": 3}`, "")
+    == "there has to be at least one boat"
+  expect refusal(couple, "{couple}, {couple}") == `the name "couple" is already taken`
+  expect refusal(`"next"`, `"Strict Order"`) == `the name "Strict Order" is already taken`
+  expect refusal(couple, "{couple}, {crowd}")
+    == "the shares add up to more than 9223372036854775807"
+}
+
+test "a number out of range or a misspelled limit is rejected, with its place" {
+  expect refusal(`"people": 2`, `"people": 0`) == `"parties[0].people": must be 1 or more`
+  expect refusal(`"passes": 1`, `"passes": -1`) == `"allowed.passes": can't be negative`
+  expect refusal("12.5", "100.01") == `"allowed.percent": must be from 0 to 100`
+  expect (refusal("12.5", "12.555") else "").starts_with(`"allowed.percent"`)
+  expect (refusal(`"window": 2`, `"window": 2, "max_pases": 1`) else "").contains("max_pases")
+}
+
+test "damaged input is read or refused, without a panic" (position: u16, new_byte: u8?) {
+  var input = copy example.bytes
+  index = Int(position) % input.size
+  if new_byte is some(byte) { input[index] = byte } else { input.truncate(index) }
+  _ = read(input) catch _ {}
+}

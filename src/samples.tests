@@ -1,0 +1,66 @@
+// Small stands for the other tests, written by hand or generated.
+import ./stand { Allowance, Boat, Description, Party, Pick, Rule, Stand }
+
+// Parties are (people, bags, share), and boats are (seats, bags).
+pub fn stand_of(parties: [(Int, Int, Int)], boats: [(Int, Int)]) -> Stand {
+  Stand.new(Description {
+    parties: List.filled_by(parties.size, i => {
+      (people, bags, share) = parties[i]
+      Party { name: "party {i}", people, bags, share }
+    }),
+    boats: List.filled_by(boats.size, i => Boat {
+      name: "boat {i}",
+      seats: boats[i].0,
+      bags: boats[i].1,
+    }),
+    rules: [],
+    allowed: Allowance { passes: 0, percent: none },
+  }) catch _ {
+    panic("the sample isn't a valid stand")
+  }
+}
+
+pub fn rule_of(
+  window: Int,
+  max_people: Int? = none,
+  max_passes: Int? = none,
+  pick: Pick = :first,
+) -> Rule {
+  Rule { name: "rule", window, max_people, max_passes, pick }
+}
+
+pub type UpToThree = Int where 0 <= it <= 3
+pub type OneToFour = Int where 1 <= it <= 4
+
+pub data SampleParty { people: OneToFour, bags: UpToThree, share: OneToFour }
+pub data SampleBoat { seats: OneToFour, bags: UpToThree }
+
+// A generated stand and rule. The main boat is given as what it has beyond the largest party's
+// needs, so the stand is always valid. The other boat may be too small for anyone.
+pub data Sample {
+  parties: (SampleParty, SampleParty?, SampleParty?),
+  spare_seats: UpToThree,
+  spare_bags: UpToThree,
+  other_boat: SampleBoat?,
+  is_other_boat_first: Bool,
+  window: OneToFour,
+  max_people: OneToFour?,
+  max_passes: UpToThree?,
+  pick: Pick,
+}
+
+pub fn Sample.stand(self) -> Stand {
+  var parties: List<SampleParty> = [@parties.0]
+  if @parties.1 is some(party) { parties.push(party) }
+  if @parties.2 is some(party) { parties.push(party) }
+
+  seats = parties.map(party => party.people).max() else panic("there's a party")
+  bags = parties.map(party => party.bags).max() else panic("there's a party")
+  var boats: List<(Int, Int)> = [(seats + @spare_seats, bags + @spare_bags)]
+  if @other_boat is some(boat) { boats.push((boat.seats, boat.bags)) }
+  if @is_other_boat_first { boats.reverse() }
+
+  stand_of(parties.map(party => (Int(party.people), Int(party.bags), Int(party.share))), boats)
+}
+
+pub fn Sample.rule(self) -> Rule { rule_of(@window, @max_people, @max_passes, @pick) }

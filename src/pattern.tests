@@ -1,0 +1,48 @@
+import random
+import ./model
+import ./samples { Sample, rule_of, stand_of }
+
+const solos_and_fours = [(1, 0, 1), (4, 0, 1)]
+
+test "in strict order, a state is just how full the boat is" {
+  pattern = explore(stand_of(solos_and_fours, [(5, 0)]), rule_of(1))
+  expect pattern.steps.size == 5
+  expect pattern.most_passes == [0, 0]
+}
+
+test "the worst case is found, however unlikely it is" {
+  taxis = stand_of([(1, 0, 1), (4, 0, 1_000_000)], [(5, 0)])
+
+  // With two aboard, three solos step ahead of a four.
+  expect explore(taxis, rule_of(2)).most_passes == [0, 3]
+
+  // A four that's second in line sees those three go, and then one more on the next boat.
+  expect explore(taxis, rule_of(3)).most_passes == [0, 4]
+}
+
+test "the worst case is a rule's own limit, or less if that can't be reached" {
+  taxis = stand_of(solos_and_fours, [(5, 0)])
+  expect explore(taxis, rule_of(2, max_passes: 2)).most_passes == [0, 2]
+  expect explore(taxis, rule_of(2, max_passes: 9)).most_passes == [0, 3]
+}
+
+test "following the steps gives the model's boats and passes" (sample: Sample, seed: u64) {
+  taxis = sample.stand()
+  var rng = random.new(seed)
+  arrivals = List.filled_by(100, _ => Int(rng.below(taxis.parties.size)))
+  expected = model.play(taxis, sample.rule(), arrivals)
+  pattern = explore(taxis, sample.rule())
+
+  var state = 0, empty_seats = List<(Int, Int)>()
+  for kind in arrivals {
+    step = pattern.steps[state][kind]
+    for departure in pattern.outcomes[step.outcome].departures {
+      empty_seats.push((departure.boat, departure.empty_seats))
+    }
+
+    state = step.next
+  }
+
+  expect empty_seats.first_items(expected.empty_seats.size) == expected.empty_seats
+  expect expected.boarded.all(party => party.passes <= pattern.most_passes[party.kind])
+}

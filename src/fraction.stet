@@ -1,0 +1,55 @@
+// Exact fractions of any size.
+import big { Integer }
+
+// It's kept in lowest terms, so `==` compares values.
+pub type Fraction { pub readonly numerator: Integer, pub readonly denominator: Integer }
+
+pub fn Fraction.new(numerator: Integer, denominator: Integer) -> Fraction {
+  require denominator.sign() > 0
+
+  common = numerator.magnitude.gcd(denominator.magnitude).to_integer()
+  Fraction {
+    numerator: divide_exactly(numerator, common),
+    denominator: divide_exactly(denominator, common),
+  }
+}
+
+pub fn of(numerator: Int, denominator: Int = 1) -> Fraction {
+  Fraction(Integer.from_int(numerator), Integer.from_int(denominator))
+}
+
+pub fn divide_exactly(dividend: Integer, divisor: Integer) -> Integer {
+  division = dividend.div_rem_truncated(divisor) else panic("the divisor isn't zero")
+  if not division.remainder.is_zero() { panic("the division leaves no remainder") }
+  division.quotient
+}
+
+pub fn Fraction.minus(self, other: Fraction) -> Fraction {
+  difference = @numerator.mul(other.denominator).sub(other.numerator.mul(@denominator))
+  Fraction(difference, @denominator.mul(other.denominator))
+}
+
+pub fn Fraction.is_less_than(self, other: Fraction) -> Bool {
+  @numerator.mul(other.denominator).compare(other.numerator.mul(@denominator)) < 0
+}
+
+// Returns text such as "2/3", or "2" for a whole number.
+pub fn Fraction.exact(self) -> Text {
+  if @denominator.to_int() == 1 { "{@numerator}" } else { "{@numerator}/{@denominator}" }
+}
+
+// Returns text such as "0.6667".
+pub fn Fraction.decimal(self) -> Text { @in_ten_thousandths(places: 4) }
+
+// Returns text such as "66.67%".
+pub fn Fraction.percent(self) -> Text { "{@in_ten_thousandths(places: 2)}%" }
+
+// Rounds to the nearest ten-thousandth, and puts the point before that many of the digits.
+fn Fraction.in_ten_thousandths(self, places: Size) -> Text {
+  rounded = @numerator.mul_int(10_000).div_rounded(@denominator, :half_even)
+    else panic("the denominator isn't zero")
+  digits = rounded.magnitude.decimal().pad_start(places + 1, '0')
+  point = digits.size - places
+  sign = if @numerator.negative { "-" } else { "" }
+  "{sign}{digits[..point]}.{digits[point..]}"
+}

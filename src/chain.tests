@@ -1,0 +1,80 @@
+import random
+import ./fraction { Fraction }
+
+fn shares(chain: Chain) -> List<Text> {
+  visits = chain.long_run_visits()
+  var total = Nat.zero()
+  for count in visits { total = total.add(count) }
+  visits.map(count => Fraction(count.to_integer(), total.to_integer()).exact())
+}
+
+// Goes down or up a ladder, and stays put at its ends.
+fn ladder(rungs: Size, down: Int, up: Int) -> Chain {
+  Chain {
+    weights: [down, up],
+    next: List<List<Size>>.filled_by(rungs, rung => [max(rung - 1, 0), min(rung + 1, rungs - 1)]),
+  }
+}
+
+test "each rung of a ladder is visited in the ratio of up to down" {
+  expect shares(ladder(1, 1, 2)) == ["1"]
+  expect shares(ladder(3, 1, 2)) == ["1/7", "2/7", "4/7"]
+
+  // These take many digits.
+  expect shares(ladder(100, 1, 2))[0] == "1/1267650600228229401496703205375"
+}
+
+test "a cycle shares its visits equally, and the way into it gets none" {
+  expect shares(Chain { weights: [5], next: [[1], [2], [3], [1]] }) == ["0", "1/3", "1/3", "1/3"]
+  expect shares(Chain { weights: [1, 1], next: [[0, 1], [1, 1]] }) == ["0", "1"]
+}
+
+test "a prime that divides the total or the determinant is passed by" {
+  expect shares(ladder(2, 1, 2_147_483_646)) == ["1/2147483647", "2147483646/2147483647"]
+  lazy = Chain { weights: [1, 2_147_483_646, 5], next: [[0, 1, 0], [0, 1, 1]] }
+  expect shares(lazy) == ["1/2147483647", "2147483646/2147483647"]
+}
+
+test "the weights can add up to the largest Int" {
+  expect shares(ladder(2, 1, Int.max_value() - 1))[0] == "1/9223372036854775807"
+}
+
+test "the check refuses wrong proportions, no visits and a missing state" {
+  chain = ladder(3, 1, 2)
+  expect chain.is_balanced([3, 6, 12].map(natural))
+  expect not chain.is_balanced([1, 2, 5].map(natural))
+  expect not chain.is_balanced([0, 0, 0].map(natural))
+  expect not chain.is_balanced([1, 2].map(natural))
+}
+
+test "the visits agree with spreading a probability many times" (seed: u64) {
+  var rng = random.new(seed)
+  size = 1 + rng.below(12)
+
+  // The first choice goes round all of the states, so that each can be reached.
+  chain = Chain {
+    weights: List.filled_by(3, _ => 1 + rng.below(4)),
+    next: List<List<Size>>.filled_by(size, at => [
+      (at + 1) % size,
+      rng.below(size),
+      rng.below(size),
+    ]),
+  }
+
+  // Half stays where it is, so that a cycle settles too.
+  var chances = List.filled(size, 1.0 / F64(size))
+  for _ in 0..2_000 {
+    var after = chances.map(chance => chance / 2.0)
+    for state, targets in chain.next {
+      for choice, target in targets {
+        after[target] += chances[state] / 2.0 * F64(chain.weights[choice])
+          / F64(chain.weights.sum())
+      }
+    }
+
+    chances = after
+  }
+
+  visits = chain.long_run_visits().map(count => count.to_integer().to_float() else panic("small"))
+  for state, count in visits { expect (count / visits.sum() - chances[state]).abs() < 1e-9 }
+}

@@ -47,3 +47,104 @@ pub fn play(stand: Stand, rule: Rule, arrivals: [Int]) -> Log {
 
   log
 }
+
+data Scene { boat: Int, aboard: List<Int>, line: List<Traveler> }
+
+// What follows a scene: a party arrives to fill the window, or one boards, or the boat leaves.
+data Move { next: List<(Int, F64)> = [], boarding: Traveler? = none, is_departure: Bool = false }
+
+fn list_moves(stand: Stand, rule: Rule) -> List<(Scene, Move)> {
+  var scenes = Map<Scene, ()>(), moves = List<(Scene, Move)>()
+  scenes[Scene { boat: 0, aboard: [], line: [] }] = ()
+  while moves.size < scenes.size {
+    scene = copy scenes.key_at(moves.size)
+    var move = Move {}
+    if scene.line.size < rule.window {
+      for kind, party in stand.parties {
+        after = Scene { ..scene, line: scene.line + [Traveler { kind, passes: 0 }] }
+        chance = F64(party.share) / F64(stand.parties.sum(other => other.share))
+        move.next.push((scenes.position_or_insert(after, ()), chance))
+      }
+    } else if next_to_board(stand, rule, scene.boat, scene.aboard, scene.line) is some(at) {
+      var after = copy scene
+      for ahead in 0..at { after.line[ahead].passes += 1 }
+      after.aboard.push(after.line[at].kind)
+      after.aboard.sort()
+      move.boarding = after.line.remove(at)
+      move.next.push((scenes.position_or_insert(after, ()), 1.0))
+    } else {
+      after = Scene { ..scene, boat: (scene.boat + 1) % stand.boats.size, aboard: [] }
+      move.is_departure = true
+      move.next.push((scenes.position_or_insert(after, ()), 1.0))
+    }
+
+    moves.push((scene, move))
+  }
+
+  moves
+}
+
+// Passes a chance along from the first scene, until the flow through each scene stops changing, and
+// returns those flows. Half stays put each time, so that a cycle settles too.
+fn settle(moves: [(Scene, Move)]) -> List<F64> {
+  var chances = List.filled(moves.size, 0.0), flows = List.filled(moves.size, 0.0)
+  chances[0] = 1.0
+  loop {
+    before = copy flows
+    for at, (_, move) in moves {
+      flows[at] = chances[at] / 2.0
+      chances[at] -= flows[at]
+      for (next, chance) in move.next { chances[next] += flows[at] * chance }
+    }
+
+    if every at in 0..moves.size { (flows[at] - before[at]).abs() < 1e-14 } { return flows }
+  }
+}
+
+pub data Estimate {
+  empty_seats: F64,
+  empty_seats_by_boat: List<F64>,
+  seats_filled: F64,
+  leaving_full: F64,
+  spare_bags: F64,
+  chance_passed: List<F64>,
+  most_passes: List<Int>,
+}
+
+// Works out the long run in floats, by counting what's aboard each boat as it leaves.
+pub fn estimate(stand: Stand, rule: Rule) -> Estimate {
+  moves = list_moves(stand, rule)
+  flows = settle(moves)
+  var trips = stand.boats.map(_ => 0.0), empty = stand.boats.map(_ => 0.0)
+  var carried = 0.0, full = 0.0, spare_bags = 0.0
+  var boarded = stand.parties.map(_ => 0.0), passed = stand.parties.map(_ => 0.0)
+  var most_passes = stand.parties.map(_ => 0)
+  for at, (scene, move) in moves {
+    if move.boarding is some(party) {
+      boarded[party.kind] += flows[at]
+      if party.passes > 0 { passed[party.kind] += flows[at] }
+      most_passes[party.kind] = max(most_passes[party.kind], party.passes)
+    }
+
+    if move.is_departure {
+      boat = stand.boats[scene.boat]
+      people = scene.aboard.sum(kind => stand.parties[kind].people)
+      bags = scene.aboard.sum(kind => stand.parties[kind].bags)
+      trips[scene.boat] += flows[at]
+      empty[scene.boat] += flows[at] * F64(boat.seats - people)
+      carried += flows[at] * F64(people)
+      spare_bags += flows[at] * F64(boat.bags - bags)
+      if people == boat.seats { full += flows[at] }
+    }
+  }
+
+  Estimate {
+    empty_seats: empty.sum() / trips.sum(),
+    empty_seats_by_boat: List.filled_by(trips.size, boat => empty[boat] / trips[boat]),
+    seats_filled: carried / (carried + empty.sum()),
+    leaving_full: full / trips.sum(),
+    spare_bags: spare_bags / trips.sum(),
+    chance_passed: List.filled_by(passed.size, kind => passed[kind] / boarded[kind]),
+    most_passes,
+  }
+}

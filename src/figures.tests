@@ -1,0 +1,74 @@
+import ./model
+import ./samples { Sample, rule_of, stand_of }
+
+// Two seats, and as many solos as couples.
+fn small_stand() -> Stand { stand_of([(1, 0, 1), (2, 0, 1)], [(2, 0)]) }
+
+// By hand: a boat only leaves short when a solo is followed by a couple, who then start the next
+// boat. If p of the boats start with a solo, then p = (1 - p/2) / 2 = 2/5, and half leave short.
+test "solos and couples in strict order" {
+  figures = measure(small_stand(), rule_of(1))
+  expect figures.empty_seats == fraction.of(1, 5)
+  expect figures.seats_filled == fraction.of(9, 10)
+  expect figures.leaving_full == fraction.of(4, 5)
+  expect figures.chance_passed == [fraction.of(0), fraction.of(0)]
+}
+
+// By hand: a fresh line gives a full boat for C or SS. For SCS it gives two full boats and one
+// passed couple, and for SCC three boats and one empty seat. That's 11/8 boats, 1/8 of an empty
+// seat, and 7/8 couples, of which 1/8 are passed.
+test "solos and couples, when the second party may step ahead" {
+  figures = measure(small_stand(), rule_of(2))
+  expect figures.empty_seats == fraction.of(1, 11)
+  expect figures.chance_passed == [fraction.of(0), fraction.of(1, 7)]
+  expect figures.most_passes == [0, 1]
+}
+
+test "one type of party fills each boat the same way, whatever the rule" {
+  figures = measure(stand_of([(3, 2, 7)], [(10, 12), (2, 9), (10, 5)]), rule_of(each(1, 3)))
+  expect figures.empty_seats_by_boat.map(seats => seats.exact()) == ["1", "2", "4"]
+  expect figures.empty_seats == fraction.of(7, 3)
+  expect figures.spare_bags == fraction.of(16, 3)
+}
+
+test "the largest sizes don't overflow" {
+  most = Int.max_value()
+  figures = measure(stand_of([(most, 0, 1), (1, most, most - 1)], [(most, most)]), rule_of(2))
+  expect figures.most_passes == [0, 0]
+  expect fraction.of(most - 2).is_less_than(figures.empty_seats)
+}
+
+fn is_close(exact: Fraction, estimate: F64) -> Bool {
+  value = exact.numerator.divide_to_float(exact.denominator) else panic("it's small")
+  (value - estimate).abs() < 1e-8
+}
+
+test "every figure agrees with the model" (sample: Sample) {
+  set_time_limit(120s)
+  actual = measure(sample.stand(), sample.rule())
+  expected = model.estimate(sample.stand(), sample.rule())
+  expect actual.most_passes == expected.most_passes
+  expect is_close(actual.empty_seats, expected.empty_seats)
+  expect is_close(actual.seats_filled, expected.seats_filled)
+  expect is_close(actual.leaving_full, expected.leaving_full)
+  expect is_close(actual.spare_bags, expected.spare_bags)
+  for boat, seats in expected.empty_seats_by_boat {
+    expect is_close(actual.empty_seats_by_boat[boat], seats)
+  }
+
+  for kind, chance in expected.chance_passed { expect is_close(actual.chance_passed[kind], chance) }
+}
+
+test "the seats that are filled match the people who arrive, exactly" (sample: Sample) {
+  taxis = sample.stand()
+  figures = measure(taxis, sample.rule())
+  seats = fraction.of(taxis.boats.sum(boat => boat.seats), taxis.boats.size)
+  room = fraction.of(taxis.boats.sum(boat => boat.bags), taxis.boats.size)
+  (people, bags) = (seats.minus(figures.empty_seats), room.minus(figures.spare_bags))
+
+  // Boats carry people and bags in the ratio that they come in.
+  people_in_mix = taxis.parties.sum(party => party.share * party.people)
+  bags_in_mix = taxis.parties.sum(party => party.share * party.bags)
+  expect people.numerator.mul(bags.denominator).mul_int(bags_in_mix)
+    == bags.numerator.mul(people.denominator).mul_int(people_in_mix)
+}

@@ -1,0 +1,44 @@
+import ./fraction { Fraction }
+
+// A rule that never passes the first kind of party, and passes the second as given.
+fn rule(empty_seats: Fraction, passes: Int, chance: Fraction = fraction.of(1, 8)) -> Figures {
+  Figures {
+    empty_seats,
+    empty_seats_by_boat: [empty_seats],
+    seats_filled: fraction.of(0),
+    leaving_full: fraction.of(0),
+    spare_bags: fraction.of(0),
+    chance_passed: [fraction.of(0), chance],
+    most_passes: [0, passes],
+  }
+}
+
+const two_passes = Allowance { passes: 2, percent: none }
+
+test "a rule may reach a limit, but not go over it" {
+  one = fraction.of(1)
+  expect objection(rule(one, 2), two_passes) is none
+  expect objection(rule(one, 3), two_passes) == :too_many_passes(1)
+
+  an_eighth = Allowance { passes: 2, percent: 12.5 }
+  expect objection(rule(one, 2), an_eighth) is none
+  expect objection(rule(one, 2, fraction.of(1_000_000_001, 8_000_000_000)), an_eighth)
+    == :too_likely(1)
+}
+
+test "the fullest boats don't win if somebody is passed too often" {
+  rules = [rule(fraction.of(3), 0), rule(fraction.of(0), 3), rule(fraction.of(2), 2)]
+  expect best(rules, two_passes) == 2
+  expect best(rules[1..2], two_passes) is none
+  expect best([], two_passes) is none
+}
+
+test "a difference that's too small to print still decides" {
+  hair_less = fraction.of(Int.max_value() - 1, Int.max_value())
+  expect best([rule(fraction.of(1), 0), rule(hair_less, 2)], two_passes) == 1
+}
+
+test "a tie goes to the milder worst case, and then to the earlier rule" {
+  half = fraction.of(1, 2)
+  expect best([rule(half, 2), rule(half, 1), rule(half, 1)], two_passes) == 1
+}

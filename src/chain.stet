@@ -77,6 +77,8 @@ data Route { hubs: List<Size>, others: List<Size> }
 // In reverse postorder, only an edge that closes a cycle leads backward. Its target is a hub.
 fn Chain.route(self) -> Route {
   edges = graph.Graph.of(@next, (edges, targets) => for target in targets { edges.add(target) })
+
+  // allow(slow-guard): the loop is over the one start.
   order = edges.postorder([0]).reversed().map(state => Size(state))
   var is_seen = List.filled(@next.size, false), is_hub = List.filled(@next.size, false)
   for state in order {

@@ -1,21 +1,26 @@
-// water-taxis FILE
+// water-taxis [--exact] FILE
 //
 // Reads a description of a taxi stand, and compares its rules for calling a party forward.
 import cli
 import io
 import json
 import system
+import ./choice
+import ./figures
+import ./report
 import ./stand
 
 // Works out how full shared water taxis leave, and who gets passed over, under each rule.
 data Options {
   file: cli.FileOrDash,  // the parties, boats and rules, as JSON, or - for standard input
+  exact: Bool,           // also print every figure as an exact fraction
 }
 
 Options is cli.Cli { file as "FILE" }
 
 const exit_rejected: u8 = 1
 const exit_unreadable: u8 = 2
+const exit_output_lost: u8 = 3
 
 fn report_error(exit_code: u8, message: Str) -> u8 {
   io.report(exit_code, "water-taxis: {system.unquoted_line(message)}")
@@ -31,6 +36,12 @@ fn main() -> u8 {
     }
   }
 
-  for rule in taxi_stand.rules { Console.print(rule.name) }
+  rules = taxi_stand.rules.map(rule => figures.measure(taxi_stand, rule))
+  recommended = choice.best(rules, taxi_stand.allowed) else panic("strict order passes nobody")
+  text = report.write(taxi_stand, rules, recommended, options.exact)
+  io.with_stdout(print => print(text)) catch e {
+    return report_error(exit_output_lost, "the output is incomplete: {e}")
+  }
+
   0
 }

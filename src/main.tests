@@ -17,11 +17,98 @@ fn with_tool(scene: fn()) {
   scenarios.run(main, autostart: false, files: [("small.json", small)], scene)
 }
 
+// figures.tests works these numbers out by hand.
+const small_report = """
+  Per boat
+  Rule          Empty seats  Exactly    Gain  Seats filled  Leave full  Spare bags
+  strict order       0.2000      1/5  0.0000        90.00%      80.00%      0.0000
+  next               0.0909     1/11  0.1091        95.45%      90.91%      0.0000
+
+  Chance of being passed over (and the most times it can happen to one party)
+  Rule           solo      couple
+  strict order  never       never
+  next          never  14.29% (1)
+
+  Decimals are rounded from exact fractions, which --exact prints.
+
+  Recommended: next. It fills 0.1091 more seats per boat than strict order.
+
+  """
+
 test "a file and standard input give the same report" with scenarios {
   with_tool(() => {
-    expected = CommandResult { stdout: "strict order\nnext\n" }
+    expected = CommandResult { stdout: small_report }
     expect run_command("small.json") == expected
     expect run_command("-", input: small) == expected
+  })
+}
+
+// Runs the small example after an edit, and returns the report's lines.
+fn report_after(before: Str, after: Str, options: Str = "") -> List<Text> {
+  run = run_command("{options} -", input: small.replace(before, after))
+  expect run.exit_code == 0 and run.stderr == ""
+  run.stdout.lines().map(line => "{line}")
+}
+
+test "a rule that goes over either limit isn't recommended" with scenarios {
+  with_tool(() => {
+    fallback = "Recommended: strict order. No acceptable rule leaves fewer empty seats."
+    expect report_after(`"passes": 1`, `"passes": 0`).last_items(2)
+      == [`Not acceptable: next. "couple" can be passed 1 time, and the limit is 0.`, fallback]
+    expect report_after(`"passes": 1`, `"passes": 1, "percent": 14.28`).last_items(2) == [
+      `Not acceptable: next. "couple" has a 14.29% chance of being passed, which is over 14.28%.`,
+      fallback,
+    ]
+    expect report_after(`"passes": 1`, `"passes": 1, "percent": 14.29`).last()
+      == "Recommended: next. It fills 0.1091 more seats per boat than strict order."
+  })
+}
+
+test "with no rules to compare, strict order is still measured" with scenarios {
+  with_tool(() => {
+    expect report_after(`{"name": "next", "window": 2}`, "").last()
+      == "Recommended: strict order. No acceptable rule leaves fewer empty seats."
+  })
+}
+
+test "--exact prints every figure as a fraction" with scenarios {
+  with_tool(() => {
+    expect run_command("--exact small.json").stdout.contains("""
+      next
+        empty seats: 1/11
+        gain: 6/55
+        seats filled: 21/22
+        leave full: 10/11
+        spare bags: 0
+        solo passed over: 0
+        couple passed over: 1/7
+
+      """)
+  })
+}
+
+test "a fraction that's too long for the table is left to --exact" with scenarios {
+  with_tool(() => {
+    lines = report_after(`"share": 1},`, `"share": 1000000000000},`)
+    expect lines[1] == "Rule          Empty seats    Gain  Seats filled  Leave full  Spare bags"
+  })
+}
+
+// By hand, in strict order: the skiff leaves empty whenever a couple is at the front. That's half
+// of the time, or always if the taxi left one behind, which it does after half of its solos.
+test "each boat of a fleet has its own column" with scenarios {
+  with_tool(() => {
+    lines = report_after(
+      `"bags": 0}]`,
+      `"bags": 0}, {"name": "skiff", "seats": 1, "bags": 0}]`,
+      "--exact",
+    )
+    expect lines[5..8] == [
+      "Empty seats on each boat",
+      "Rule            taxi   skiff",
+      "strict order  0.1111  0.5556",
+    ]
+    expect lines.has("  empty seats on skiff: 5/9")
   })
 }
 

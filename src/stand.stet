@@ -5,9 +5,13 @@ import unicode
 
 pub type Positive = Int where 1 <= it, "must be 1 or more"
 pub type Count = Int where 0 <= it, "can't be negative"
-pub type Name = Text where not it.is_blank(), "can't be blank"
+pub type Name = Text where is_printable(it), "can't be blank or have control characters"
 pub type Hundredths = Decimal(2)
 pub type Percent = Hundredths where 0 <= it <= 100, "must be from 0 to 100"
+
+fn is_printable(name: Str) -> Bool {
+  not name.is_blank() and not name.char_list().any(c => c.is_unsafe_to_print())
+}
 
 // A type of party. Its share is how often it comes, compared with the other types' shares.
 pub data Party is Json { name: Name, people: Positive, bags: Count, share: Positive }

@@ -57,6 +57,11 @@ test "a number out of range or a misspelled limit is rejected, with its place" {
   expect (refusal(`"window": 2`, `"window": 2, "max_pases": 1`) else "").contains("max_pases")
 }
 
+test "a name can't be blank, or break the report's lines" {
+  expect refusal(`"taxi"`, each(`" "`, `"a\nb"`, `"\u001b[2J"`))
+    == `"boats[0].name": can't be blank or have control characters`
+}
+
 test "damaged input is read or refused, without a panic" (position: u16, new_byte: u8?) {
   var input = copy example.bytes
   index = Int(position) % input.size

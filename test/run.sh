@@ -21,7 +21,7 @@ expect_text() {
 examples=$(dirname "$0")/../examples
 
 expect_exit 0 "$PROGRAM" "$examples/airport.json"
-expect_text out 'strict order'
+expect_text out 'Recommended: largest of 3. It fills 0.7533 more seats per boat than strict order.'
 
 sed 's/"people": 6/"people": 11/' "$examples/airport.json" > too-large.json
 expect_exit 1 "$PROGRAM" too-large.json
@@ -32,3 +32,7 @@ expect_text err 'no such file or folder'
 
 expect_exit 0 "$PROGRAM" --help
 expect_text out usage
+
+if [ -w /dev/full ]; then
+  expect_exit 3 sh -c '"$0" "$1" > /dev/full' "$PROGRAM" "$examples/airport.json"
+fi

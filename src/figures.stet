@@ -63,7 +63,7 @@ fn Tally.chance_passed(self, kind: Size) -> Fraction {
 }
 
 pub fn measure(stand: Stand, rule: Rule) -> Figures {
-  found = pattern.explore(stand, rule)
+  found = pattern.explore(stand, rule).merged()
   tally = tally_long_run(stand, found)
   boats = tally.sum_of_departures(_ => 1)
   seats = tally.sum_of_departures(departure => stand.boats[departure.boat].seats)

@@ -49,3 +49,22 @@ pub fn explore(stand: Stand, rule: Rule) -> Pattern {
 
   Pattern { steps, outcomes: outcomes.keys(), most_passes }
 }
+
+// Merges the states that give the same outcomes for every line that may follow. That's most of them
+// under a rule with no limit on passes, where it only matters whether a party was passed at all.
+pub fn Pattern.merged(self) -> Pattern {
+  // Start with one group, and split groups whose states step differently until none does.
+  var groups = List<Size>.filled(@steps.size, 0), group_count = 1
+  loop {
+    var rows = Map<List<Step>, ()>()
+    groups = @steps.map(row => {
+      between_groups = row.map(step => Step { ..step, next: groups[step.next] })
+      Size(rows.position_or_insert(between_groups, ()))
+    })
+
+    // Groups are numbered in the order of their first states, so if none split, none was
+    // renumbered.
+    if rows.size == group_count { return Pattern { ..self, steps: rows.keys() } }
+    group_count = rows.size
+  }
+}

@@ -46,3 +46,21 @@ test "following the steps gives the model's boats and passes" (sample: Sample, s
   expect empty_seats.first_items(expected.empty_seats.size) == expected.empty_seats
   expect expected.boarded.all(party => party.passes <= pattern.most_passes[party.kind])
 }
+
+test "luggage that never matters makes no states after merging" {
+  pattern = explore(stand_of([(1, 0, 1), (1, 1, 1)], [(4, 99)]), rule_of(1))
+  expect pattern.steps.size == 10
+  expect pattern.merged().steps.size == 4
+}
+
+test "merging changes no outcome" (sample: Sample, seed: u64) {
+  full = explore(sample.stand(), sample.rule())
+  merged = full.merged()
+  var rng = random.new(seed), state = 0, group = 0
+  for _ in 0..200 {
+    kind = rng.below(full.steps[0].size)
+    expect merged.steps[group][kind].outcome == full.steps[state][kind].outcome
+    state = full.steps[state][kind].next
+    group = merged.steps[group][kind].next
+  }
+}

@@ -17,6 +17,18 @@ pub data Events { boarded: List<Waiting> = [], departures: List<Departure> = [] 
 
 type Move = board(Size) | look | leave
 
+// The boat is within both of its limits, and nobody has been passed more than the rule allows.
+pub spec fn Dock.is_sound(self, stand: Stand, rule: Rule) -> Bool {
+  @boat < stand.boats.size
+    and @people <= stand.boats[@boat].seats
+    and @bags <= stand.boats[@boat].bags
+    and every party in @line { party.is_sound(stand, rule) }
+}
+
+pub spec fn Waiting.is_sound(self, stand: Stand, rule: Rule) -> Bool {
+  @kind < stand.parties.size and if rule.max_passes is some(most) { @passes <= most }
+}
+
 fn Dock.has_room(self, stand: Stand, party: Party) -> Bool {
   boat = stand.boats[@boat]
   party.people <= boat.seats - @people and party.bags <= boat.bags - @bags
@@ -48,8 +60,17 @@ fn Dock.is_preferred(
 }
 
 fn Dock.next_move(self, stand: Stand, rule: Rule) -> Move {
+  proved require @is_sound(stand, rule)
+  claim if result is :board(at) {
+    at < @line.size and @may_board(stand, rule, stand.parties[@line[at].kind], at)
+  }
+
   var chosen: Size? = none
   for at, waiting in @line {
+    invariant if chosen is some(i) {
+      i < at and @may_board(stand, rule, stand.parties[@line[i].kind], i)
+    }
+
     if @is_preferred(stand, rule, stand.parties[waiting.kind], at, chosen) { chosen = at }
   }
 
@@ -61,6 +82,24 @@ fn Dock.next_move(self, stand: Stand, rule: Rule) -> Move {
 }
 
 fn Dock.board(edit self, stand: Stand, at: Size) -> Waiting {
+  require at < @line.size
+
+  // The whole party gets on this boat, with all of its luggage.
+  claim result == old @line[at] and @boat == old @boat
+  claim @people == old @people + stand.parties[result.kind].people
+  claim @bags == old @bags + stand.parties[result.kind].bags
+
+  // Everyone else stays in order, and each party that was ahead of it has been passed once more.
+  claim @line.size == old @line.size - 1
+  claim every i in 0..at {
+    @line[i].kind == (old @line)[i].kind and @line[i].passes == (old @line)[i].passes + 1
+  }
+
+  claim every i in at..@line.size { @line[i] == (old @line)[i + 1] }
+  claim every kind: Size {
+    of_kind(@line, kind) + Int(result.kind == kind) == of_kind(old @line, kind)
+  }
+
   boarding = @line.remove(at)
   for i in 0..at { @line[i].passes += 1 }
   @people += stand.parties[boarding.kind].people
@@ -69,6 +108,10 @@ fn Dock.board(edit self, stand: Stand, at: Size) -> Waiting {
 }
 
 fn Dock.leave(edit self, stand: Stand) -> Departure {
+  // No boat leaves overloaded.
+  proved require @boat < stand.boats.size
+  proved require @people <= stand.boats[@boat].seats and @bags <= stand.boats[@boat].bags
+
   departure = Departure { boat: @boat, empty_seats: stand.boats[@boat].seats - @people }
   @boat = (@boat + 1) % stand.boats.size
   @people = 0
@@ -76,12 +119,33 @@ fn Dock.leave(edit self, stand: Stand) -> Departure {
   departure
 }
 
+spec fn of_kind(parties: [Waiting], kind: Size) -> Int {
+  parties.count(party => party.kind == kind)
+}
+
 // Brings the next party into view, and loads boats until the dispatcher has to see another. That
 // always comes, since the party at the front takes the first boat that has room for it.
 pub fn Dock.admit(edit self, stand: Stand, rule: Rule, kind: Size) -> Events {
+  proved require @is_sound(stand, rule) and kind < stand.parties.size
+  claim @is_sound(stand, rule)
+  claim every party in result.boarded { party.is_sound(stand, rule) }
+
+  // Each party that came has either boarded or is still waiting.
+  claim every other: Size {
+    of_kind(@line, other) + of_kind(result.boarded, other)
+      == of_kind(old @line, other) + Int(other == kind)
+  }
+
   @line.push(Waiting { kind, passes: 0 })
   var events = Events {}
   loop {
+    invariant @is_sound(stand, rule)
+    invariant every party in events.boarded { party.is_sound(stand, rule) }
+    invariant every other: Size {
+      of_kind(@line, other) + of_kind(events.boarded, other)
+        == of_kind(old @line, other) + Int(other == kind)
+    }
+
     match @next_move(stand, rule) {
       :board(at) => events.boarded.push(@board(stand, at))
       :leave => events.departures.push(@leave(stand))

@@ -30,8 +30,12 @@ pub fn explore(stand: Stand, rule: Rule) -> Pattern {
   docks[Dock {}] = ()
 
   while steps.size < docks.size {
+    invariant every dock, _ in docks { dock.is_sound(stand, rule) }
+
     var row = List<Step>()
     for kind in 0..stand.parties.size {
+      invariant every dock, _ in docks { dock.is_sound(stand, rule) }
+
       var dock = copy docks.key_at(steps.size)
       events = dock.admit(stand, rule, kind)
       for party in events.boarded {

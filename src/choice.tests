@@ -1,5 +1,3 @@
-import ./fraction { Fraction }
-
 // A rule that never passes the first kind of party, and passes the second as given.
 fn rule(empty_seats: Fraction, passes: Int, chance: Fraction = fraction.of(1, 8)) -> Figures {
   Figures {

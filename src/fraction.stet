@@ -3,6 +3,7 @@ import big { Integer }
 
 // It's kept in lowest terms, so `==` compares values.
 pub type Fraction { pub readonly numerator: Integer, pub readonly denominator: Integer }
+  where denominator.sign() > 0
 
 pub fn Fraction.new(numerator: Integer, denominator: Integer) -> Fraction {
   require denominator.sign() > 0
@@ -29,7 +30,17 @@ pub fn Fraction.minus(self, other: Fraction) -> Fraction {
   Fraction(difference, @denominator.mul(other.denominator))
 }
 
+pub spec fn Fraction.is_at_most(self, other: Fraction) -> Bool {
+  @numerator.value() * other.denominator.value() <= other.numerator.value() * @denominator.value()
+}
+
+pub proof fn order_is_transitive(low: Fraction, middle: Fraction, high: Fraction) {
+  claim if low.is_at_most(middle) and middle.is_at_most(high) { low.is_at_most(high) }
+}
+
 pub fn Fraction.is_less_than(self, other: Fraction) -> Bool {
+  claim result == not other.is_at_most(self)
+
   @numerator.mul(other.denominator).compare(other.numerator.mul(@denominator)) < 0
 }
 

@@ -125,7 +125,7 @@ spec fn of_kind(parties: [Waiting], kind: Size) -> Int {
 
 // Brings the next party into view, and loads boats until the dispatcher has to see another. That
 // always comes, since the party at the front takes the first boat that has room for it.
-pub fn Dock.admit(edit self, stand: Stand, rule: Rule, kind: Size) -> Events {
+fn Dock.admit(edit self, stand: Stand, rule: Rule, kind: Size) -> Events {
   proved require @is_sound(stand, rule) and kind < stand.parties.size
   claim @is_sound(stand, rule)
   claim every party in result.boarded { party.is_sound(stand, rule) }
@@ -152,4 +152,17 @@ pub fn Dock.admit(edit self, stand: Stand, rule: Rule, kind: Size) -> Events {
       :look => return events
     }
   }
+}
+
+pub data Arrival { dock: Dock, events: Events }
+
+// Like `admit`, on a copy of the dock.
+pub fn Dock.after(self, stand: Stand, rule: Rule, kind: Size) -> Arrival {
+  proved require @is_sound(stand, rule) and kind < stand.parties.size
+  claim result.dock.is_sound(stand, rule)
+  claim every party in result.events.boarded { party.is_sound(stand, rule) }
+
+  var dock = copy self
+  events = dock.admit(stand, rule, kind)
+  Arrival { dock, events }
 }

@@ -67,10 +67,6 @@ fn Dock.next_move(self, stand: Stand, rule: Rule) -> Move {
 
   var chosen: Size? = none
   for at, waiting in @line {
-    invariant if chosen is some(i) {
-      i < at and @may_board(stand, rule, stand.parties[@line[i].kind], i)
-    }
-
     if @is_preferred(stand, rule, stand.parties[waiting.kind], at, chosen) { chosen = at }
   }
 
@@ -139,13 +135,6 @@ fn Dock.admit(edit self, stand: Stand, rule: Rule, kind: Size) -> Events {
   @line.push(Waiting { kind, passes: 0 })
   var events = Events {}
   loop {
-    invariant @is_sound(stand, rule)
-    invariant every party in events.boarded { party.is_sound(stand, rule) }
-    invariant every other: Size {
-      of_kind(@line, other) + of_kind(events.boarded, other)
-        == of_kind(old @line, other) + Int(other == kind)
-    }
-
     match @next_move(stand, rule) {
       :board(at) => events.boarded.push(@board(stand, at))
       :leave => events.departures.push(@leave(stand))

@@ -20,3 +20,21 @@
 4. No acceptable rule leaves fewer empty seats than the recommended one.
 5. A party that no boat can carry is rejected before anything is solved.
 6. The figures are exact for a line that never empties. They're rounded only to be printed.
+
+## Other rules that a user would notice
+
+- Between rules that leave exactly as many seats empty, the one with the milder worst case wins,
+  and then the one listed first. So a rule that gains nothing loses to strict order.
+- Of two parties that are as large, `"largest"` calls the earlier.
+- The worst case covers the first boats of the day too, and not just the long run.
+- A boat that nobody in view may board leaves empty, and counts toward the figures.
+- Limits are compared with the exact figures, so a chance that prints as the limit may be over it.
+- Decimals are rounded to the nearest, with a tie going to the even digit. A loss keeps its minus
+  sign even if it rounds to zero.
+- The "Exactly" column is left out if any of its fractions has more than 24 characters.
+- A rule that isn't acceptable is still measured. Its reason names the first type of party that's
+  over the limit, and the limit on passes is looked at before the one on chance.
+- Names can't repeat among the parties, the boats or the rules, whatever their case, and "strict
+  order" is taken. They can't be blank or have control characters.
+- An unknown field in the input is an error, so that a misspelled limit isn't ignored.
+- A share is at least 1, and the shares have to add up to less than 2^63.

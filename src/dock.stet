@@ -108,6 +108,11 @@ fn Dock.leave(edit self, stand: Stand) -> Departure {
   proved require @boat < stand.boats.size
   proved require @people <= stand.boats[@boat].seats and @bags <= stand.boats[@boat].bags
 
+  // The next boat is empty, and nobody's place or passes are forgotten.
+  claim @people == 0 and @bags == 0 and @line == old @line
+  claim result.boat == old @boat
+    and result.empty_seats == stand.boats[old @boat].seats - old @people
+
   departure = Departure { boat: @boat, empty_seats: stand.boats[@boat].seats - @people }
   @boat = (@boat + 1) % stand.boats.size
   @people = 0

@@ -127,13 +127,15 @@ fn verdicts(stand: Stand, rules: [Figures], recommended: Size) -> Text {
 fn reason(stand: Stand, rule: Figures, objection: choice.Objection) -> Text {
   match objection {
     :too_many_passes(kind) => {
+      name = stand.parties[kind].name
       times = rule.most_passes[kind].with_noun("time", "times")
-      "\"{stand.parties[kind].name}\" can be passed {times}, and the limit is {stand.allowed.passes}."
+      "\"{name}\" can be passed {times}, and the limit is {stand.allowed.passes}."
     }
     :too_likely(kind) => {
+      name = stand.parties[kind].name
       limit = stand.allowed.percent else panic("only a limit can be exceeded")
       chance = rule.chance_passed[kind].percent()
-      "\"{stand.parties[kind].name}\" has a {chance} chance of being passed, which is over {limit}%."
+      "\"{name}\" has a {chance} chance of being passed, which is over {limit}%."
     }
   }
 }

@@ -7,6 +7,7 @@ pub type Fraction { pub readonly numerator: Integer, pub readonly denominator: I
 
 pub fn Fraction.new(numerator: Integer, denominator: Integer) -> Fraction {
   require denominator.sign() > 0
+  claim result.is_ratio(numerator.value(), denominator.value())
 
   common = numerator.magnitude.gcd(denominator.magnitude).to_integer()
   Fraction {
@@ -15,17 +16,31 @@ pub fn Fraction.new(numerator: Integer, denominator: Integer) -> Fraction {
   }
 }
 
+// Whether the fraction has the value of the first number divided by the second.
+pub spec fn Fraction.is_ratio(self, dividend: Int, divisor: Int) -> Bool {
+  divisor > 0 and @numerator.value() * divisor == dividend * @denominator.value()
+}
+
 pub fn of(numerator: Int, denominator: Int = 1) -> Fraction {
+  claim result.is_ratio(numerator, denominator)
+
   Fraction(Integer.from_int(numerator), Integer.from_int(denominator))
 }
 
 pub fn divide_exactly(dividend: Integer, divisor: Integer) -> Integer {
+  claim result.value() * divisor.value() == dividend.value()
+
   division = dividend.div_rem_truncated(divisor) else panic("the divisor isn't zero")
   if not division.remainder.is_zero() { panic("the division leaves no remainder") }
   division.quotient
 }
 
 pub fn Fraction.minus(self, other: Fraction) -> Fraction {
+  claim result.is_ratio(
+    @numerator.value() * other.denominator.value() - other.numerator.value() * @denominator.value(),
+    @denominator.value() * other.denominator.value(),
+  )
+
   difference = @numerator.mul(other.denominator).sub(other.numerator.mul(@denominator))
   Fraction(difference, @denominator.mul(other.denominator))
 }

@@ -25,3 +25,11 @@ test "arithmetic agrees with cross-multiplying" (a: i16, b: u8, c: i16, d: u8) {
   expect left.minus(right) == of(a * below_c - c * below_a, below_a * below_c)
   expect left.is_less_than(right) == (a * below_c < c * below_a)
 }
+
+test "a common factor that's too large for an Int cancels" (a: i16, b: u8, power: u8) {
+  factor = Integer.from_int(3).pow(40 + Int(power))
+  reduced = Fraction(factor.mul_int(a), factor.mul_int(Int(b) + 1))
+  common = Int(a).abs().gcd(Int(b) + 1)
+  expect reduced.numerator.to_int() == a / common
+  expect reduced.denominator.to_int() == (Int(b) + 1) / common
+}

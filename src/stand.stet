@@ -75,7 +75,41 @@ pub type Stand {
     any boat in @boats { party.people <= boat.seats and party.bags <= boat.bags }
   }
 
+// Whether two of these names differ only in case, or not at all.
+spec fn has_repeat(names: [Name]) -> Bool {
+  any later in 0..names.size {
+    any earlier in 0..later {
+      unicode.name_key(names[earlier]) == unicode.name_key(names[later])
+    }
+  }
+}
+
+spec fn Description.has_repeated_name(self) -> Bool {
+  has_repeat(@parties.map(party => party.name))
+    or has_repeat(@boats.map(boat => boat.name))
+    or has_repeat(([strict_order] + @rules).map(rule => rule.name))
+}
+
+spec fn Description.is_valid(self) -> Bool {
+  @parties.size > 0
+    and @boats.size > 0
+    and every party in @parties {
+      any boat in @boats { party.people <= boat.seats and party.bags <= boat.bags }
+    }
+    and not @has_repeated_name()
+    and @parties.sum(party => party.share) <= Int.max_value()
+}
+
 pub fn Stand.new(description: Description) -> Stand {
+  // Each valid stand is accepted, and any other is refused for a reason that's true of it.
+  claim succeeds == description.is_valid()
+  claim if fails Problem.no_parties { description.parties.is_empty() }
+  claim if fails Problem.no_boats { description.boats.is_empty() }
+  claim if fails Problem.repeated_name(_) { description.has_repeated_name() }
+  claim if fails Problem.shares_overflow {
+    description.parties.sum(party => party.share) > Int.max_value()
+  }
+
   // A party is only called too large if it's too large for each boat.
   claim if fails Problem.too_large(party) {
     description.parties.has(party)
@@ -110,6 +144,8 @@ pub fn Stand.new(description: Description) -> Stand {
 fn Boat.can_carry(self, party: Party) -> Bool { party.people <= @seats and party.bags <= @bags }
 
 fn first_repeat(names: [Name]) -> Text? {
+  claim (result is not none) == has_repeat(names)
+
   var seen = Set<Text>()
   for name in names {
     if not seen.add(unicode.name_key(name)) { return name }

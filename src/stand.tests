@@ -49,6 +49,32 @@ test "empty lists, repeated names and shares that overflow are rejected" {
     == "the shares add up to more than 9223372036854775807"
 }
 
+test "a name may be in two lists, and the shares may add up to the largest Int" {
+  expect refusal(`"taxi"`, `"couple"`) is none
+  expect refusal(`"next"`, `"taxi"`) is none
+  expect refusal(`"share": 1`, `"share": 9223372036854775807`) is none
+}
+
+test "each field is read into its own place" {
+  stand = read(`
+    {
+      "parties": [{"name": "a", "people": 1, "bags": 2, "share": 3}],
+      "boats": [{"name": "b", "seats": 4, "bags": 5}],
+      "rules": [{"name": "c", "window": 6, "max_people": 7, "max_passes": 8, "pick": "largest"}],
+      "allowed": {"passes": 9, "percent": 10.25}
+    }
+    `)
+  expect stand.parties == [Party { name: "a", people: 1, bags: 2, share: 3 }]
+  expect stand.boats == [Boat { name: "b", seats: 4, bags: 5 }]
+  expect stand.rules[1]
+    == Rule { name: "c", window: 6, max_people: 7, max_passes: 8, pick: :largest }
+  expect stand.allowed == Allowance { passes: 9, percent: 10.25 }
+}
+
+test "the limit on passes can't be left out or given twice" {
+  expect (refusal(`"passes": 1,`, each("", `"passes": 1, "passes": 9,`)) else "").contains("passes")
+}
+
 test "a number out of range or a misspelled limit is rejected, with its place" {
   expect refusal(`"people": 2`, `"people": 0`) == `"parties[0].people": must be 1 or more`
   expect refusal(`"passes": 1`, `"passes": -1`) == `"allowed.passes": can't be negative`

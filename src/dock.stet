@@ -29,6 +29,66 @@ pub spec fn Waiting.is_sound(self, stand: Stand, rule: Rule) -> Bool {
   @kind < stand.parties.size and if rule.max_passes is some(most) { @passes <= most }
 }
 
+// The spec functions from here to `must_leave` state README.md's rule for the claims. They share
+// nothing with the code that applies it.
+spec fn Dock.fits(self, stand: Stand, party: Party) -> Bool {
+  @boat < stand.boats.size
+    and @people + party.people <= stand.boats[@boat].seats
+    and @bags + party.bags <= stand.boats[@boat].bags
+}
+
+// Whether the rule lets this party board from that position. One that's beyond the end of the line
+// is behind all who've been seen.
+spec fn Dock.is_eligible(self, stand: Stand, rule: Rule, party: Party, at: Int) -> Bool {
+  @fits(stand, party)
+    and if at > 0 {
+      at < rule.window
+        and (if rule.max_people is some(most) { party.people <= most })
+        and if rule.max_passes is some(most) {
+          every ahead in 0..min(at, @line.size) { @line[ahead].passes < most }
+        }
+    }
+}
+
+// Whether the first party goes before the second, if both are eligible.
+spec fn outranks(rule: Rule, party: Party, at: Int, rival: Party, rival_at: Int) -> Bool {
+  if rule.pick is :largest and at > 0 and rival_at > 0 and party.people != rival.people {
+    party.people > rival.people
+  } else {
+    at < rival_at
+  }
+}
+
+// Whether this party is eligible, and no party that has been seen goes before it.
+spec fn Dock.leads(self, stand: Stand, rule: Rule, party: Party, at: Int) -> Bool {
+  @is_eligible(stand, rule, party, at) and every rival_at, waiting in @line {
+    if stand.parties.get(waiting.kind) is some(rival)
+        and @is_eligible(stand, rule, rival, rival_at) {
+      not outranks(rule, rival, rival_at, party, at)
+    }
+  }
+}
+
+// Whether a party that hasn't been seen yet, anywhere in the window, could be the one to board.
+spec fn Dock.must_look(self, stand: Stand, rule: Rule) -> Bool {
+  any at in @line.size..rule.window {
+    any party in stand.parties { @leads(stand, rule, party, at) }
+  }
+}
+
+spec fn Dock.must_call(self, stand: Stand, rule: Rule, at: Size) -> Bool {
+  not @must_look(stand, rule)
+    and @line.get(at) is some(waiting)
+    and stand.parties.get(waiting.kind) is some(party)
+    and @leads(stand, rule, party, at)
+}
+
+spec fn Dock.must_leave(self, stand: Stand, rule: Rule) -> Bool {
+  not @must_look(stand, rule) and every at, waiting in @line {
+    stand.parties.get(waiting.kind) is some(party) and not @is_eligible(stand, rule, party, at)
+  }
+}
+
 fn Dock.has_room(self, stand: Stand, party: Party) -> Bool {
   boat = stand.boats[@boat]
   party.people <= boat.seats - @people and party.bags <= boat.bags - @bags
@@ -36,6 +96,8 @@ fn Dock.has_room(self, stand: Stand, party: Party) -> Bool {
 
 // Whether this party could board now, if it stood at that position.
 fn Dock.may_board(self, stand: Stand, rule: Rule, party: Party, at: Size) -> Bool {
+  claim result == @is_eligible(stand, rule, party, at)
+
   if not @has_room(stand, party) { return false }
   if at == 0 { return true }
   if at >= rule.window { return false }
@@ -61,12 +123,37 @@ fn Dock.is_preferred(
 
 fn Dock.next_move(self, stand: Stand, rule: Rule) -> Move {
   proved require @is_sound(stand, rule)
-  claim if result is :board(at) {
-    at < @line.size and @may_board(stand, rule, stand.parties[@line[at].kind], at)
+  claim match result {
+    :board(at) => @must_call(stand, rule, at)
+    :look => @must_look(stand, rule)
+    :leave => @must_leave(stand, rule)
+  }
+
+  // A party that's at the front and fits is never passed, and never left behind.
+  claim if @line.first() is some(front) and @fits(stand, stand.parties[front.kind]) {
+    result == :board(0)
   }
 
   var chosen: Size? = none
   for at, waiting in @line {
+    invariant if chosen is some(i) {
+      i < at and @is_eligible(stand, rule, stand.parties[@line[i].kind], i)
+    }
+
+    invariant every other in 0..at {
+      if @is_eligible(stand, rule, stand.parties[@line[other].kind], other) {
+        chosen is some(i)
+          and (i == other
+            or outranks(
+              rule,
+              stand.parties[@line[i].kind],
+              i,
+              stand.parties[@line[other].kind],
+              other,
+            ))
+      }
+    }
+
     if @is_preferred(stand, rule, stand.parties[waiting.kind], at, chosen) { chosen = at }
   }
 
@@ -130,6 +217,12 @@ fn Dock.admit(edit self, stand: Stand, rule: Rule, kind: Size) -> Events {
   proved require @is_sound(stand, rule) and kind < stand.parties.size
   claim @is_sound(stand, rule)
   claim every party in result.boarded { party.is_sound(stand, rule) }
+
+  // Each move is the one that the rule asks for, and it only stops when it has to see another
+  // party.
+  claim before Dock.board(dock, _, at) { dock.must_call(stand, rule, at) }
+  claim before Dock.leave(dock, _) { dock.must_leave(stand, rule) }
+  claim @must_look(stand, rule)
 
   // Each party that came has either boarded or is still waiting.
   claim every other: Size {

@@ -45,6 +45,13 @@ test "the largest party that fits is called, but never ahead of a front party th
   expect boarding_order(rule_of(3, pick: :largest), [1, 4, 2]) == "1 4 2"
 }
 
+test "of two parties that are as large, the earlier is called" {
+  taxis = stand_of([(3, 0, 1), (2, 0, 1), (2, 1, 1)], [(5, 1)])
+  (earlier, later) = each((1, 2), (2, 1))
+  log = play(taxis, rule_of(3, pick: :largest), [0, 0, earlier, later])
+  expect log.boarded[1].kind == earlier
+}
+
 test "luggage can send a boat off with empty seats" {
   expect play(stand_of([(1, 2, 1)], [(5, 5)]), rule_of(2), [0, 0]).empty_seats == [(0, 3)]
 }

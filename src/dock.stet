@@ -2,6 +2,7 @@
 //
 // The dispatcher only looks at another party when it could change what happens next. That loads
 // the same boats as always seeing the whole window would, and leaves far fewer situations to solve.
+import ./day { Day, boarding_passes_those_ahead, joining_passes_nobody }
 import ./stand { Count, Party, Rule, Stand }
 
 // A party that the dispatcher has seen. Its kind is its type's position in the stand's list.
@@ -13,9 +14,13 @@ pub data Dock { boat: Size = 0, people: Count = 0, bags: Count = 0, line: List<W
 pub data Departure { boat: Size, empty_seats: Count }
 
 // What happened between one party coming into view and the next.
-pub data Events { boarded: List<Waiting> = [], departures: List<Departure> = [] }
+pub data Events {
+  boarded: List<Waiting> = [],
+  departures: List<Departure> = [],
+  moves: ProofOnly<List<Move>> = proof_only([]),
+}
 
-type Move = board(Size) | look | leave
+pub type Move = board(Size) | look | leave
 
 // The boat is within both of its limits, and nobody has been passed more than the rule allows.
 pub spec fn Dock.is_sound(self, stand: Stand, rule: Rule) -> Bool {
@@ -27,6 +32,33 @@ pub spec fn Dock.is_sound(self, stand: Stand, rule: Rule) -> Bool {
 
 pub spec fn Waiting.is_sound(self, stand: Stand, rule: Rule) -> Bool {
   @kind < stand.parties.size and if rule.max_passes is some(most) { @passes <= most }
+}
+
+// Whether this is the party with that ticket, and its count of passes is true.
+pub spec fn Waiting.agrees_with(self, day: Day, ticket: Int) -> Bool {
+  day.kinds.get(ticket) == @kind and day.times_passed(ticket) == @passes
+}
+
+pub spec fn Dock.agrees_with(self, day: Day) -> Bool {
+  day.accounts_for_everyone()
+    and @line.size == day.waiting.size
+    and every at, party in @line { party.agrees_with(day, day.waiting[at]) }
+}
+
+// Whether these events are all that happened from one time of the day to the other.
+pub spec fn Events.agree_with(self, before: Day, after: Day) -> Bool {
+  after.boarded.size == before.boarded.size + @boarded.size
+    and before.boarded.is_prefix_of(after.boarded)
+    and every ticket in before.boarded { after.times_passed(ticket) == before.times_passed(ticket) }
+    and every i, party in @boarded {
+      party.agrees_with(after, after.boarded[before.boarded.size + i])
+    }
+}
+
+// Whether the dock and these events are true of the day, once that party has come.
+pub spec fn carries_on(day: Day, kind: Size, dock: Dock, events: Events) -> Bool {
+  later = day.after_joining(kind).after_moves(events.moves)
+  dock.agrees_with(later) and events.agree_with(day, later)
 }
 
 // The spec functions from here to `must_leave` state README.md's rule for the claims. They share
@@ -230,13 +262,40 @@ fn Dock.admit(edit self, stand: Stand, rule: Rule, kind: Size) -> Events {
       == of_kind(old @line, other) + Int(other == kind)
   }
 
+  // No pass is forgotten or made up, whatever the day has been like so far.
+  claim every day: Day {
+    if (old self).agrees_with(day) { carries_on(day, kind, self, result) }
+  }
+
   @line.push(Waiting { kind, passes: 0 })
   var events = Events {}
+  prove every day: Day {
+    if (old self).agrees_with(day) { carries_on(day, kind, self, events) }
+  } by {
+    joining_passes_nobody(day, kind)
+  }
+
   loop {
-    match @next_move(stand, rule) {
+    invariant every day: Day {
+      if (old self).agrees_with(day) { carries_on(day, kind, self, events) }
+    }
+
+    spec dock_before = self
+    spec events_before = events
+    move = @next_move(stand, rule)
+    match move {
       :board(at) => events.boarded.push(@board(stand, at))
       :leave => events.departures.push(@leave(stand))
       :look => return events
+    }
+
+    events.moves = proof_only(events.moves + [move])
+    prove events.moves[..events.moves.size - 1] == events_before.moves
+    prove every day: Day {
+      if (old self).agrees_with(day) { carries_on(day, kind, self, events) }
+    } by {
+      spec so_far = day.after_joining(kind).after_moves(events_before.moves)
+      if move is :board(at) { boarding_passes_those_ahead(so_far, at) }
     }
   }
 }
@@ -248,6 +307,17 @@ pub fn Dock.after(self, stand: Stand, rule: Rule, kind: Size) -> Arrival {
   proved require @is_sound(stand, rule) and kind < stand.parties.size
   claim result.dock.is_sound(stand, rule)
   claim every party in result.events.boarded { party.is_sound(stand, rule) }
+  claim result.dock.must_look(stand, rule)
+
+  // Nobody vanishes, and no pass is forgotten or made up.
+  claim every other: Size {
+    of_kind(result.dock.line, other) + of_kind(result.events.boarded, other)
+      == of_kind(@line, other) + Int(other == kind)
+  }
+
+  claim every day: Day {
+    if @agrees_with(day) { carries_on(day, kind, result.dock, result.events) }
+  }
 
   var dock = copy self
   events = dock.admit(stand, rule, kind)

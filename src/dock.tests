@@ -72,3 +72,14 @@ test "boats load as they do in the model" (sample: Sample, seed: u64) {
   expect actual.boarded.first_items(expected.boarded.size) == expected.boarded
   expect actual.empty_seats.first_items(expected.empty_seats.size) == expected.empty_seats
 }
+
+// Each party is a type of its own, so its kind says when it came.
+test "a party's passes are those who came later and boarded sooner" (sample: Sample, seed: u64) {
+  var rng = random.new(seed)
+  taxis = stand_of(List.filled_by(30, _ => (1 + rng.below(4), rng.below(4), 1)), [(5, 4), (3, 3)])
+  log = play(taxis, sample.rule(), List.filled_by(30, kind => Int(kind)))
+  expect log.boarded.size > 30 - sample.window
+  for at, party in log.boarded {
+    expect party.passes == log.boarded[..at].count(sooner => sooner.kind > party.kind)
+  }
+}

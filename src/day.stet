@@ -1,0 +1,87 @@
+// A day at the stand, as an onlooker would write it down. It's only for claims, and is never built.
+//
+// The dock keeps a few counters and forgets the rest. A day forgets nothing and has no counters, so
+// a claim about it says what happened to the travelers, and not just what the dock believes.
+import ./dock { Move }
+
+// Each party has a ticket, and they're numbered from 0 in the order that the parties came.
+pub spec data Day {
+  kinds: List<Size> = [],  // by ticket
+  waiting: List<Int> = [],
+  boarded: List<Int> = [],  // in the order that they boarded
+}
+
+// Each party that came is in exactly one place, and those that wait are in the order that they
+// came.
+pub spec fn Day.accounts_for_everyone(self) -> Bool {
+  every ticket in @waiting { 0 <= ticket < @kinds.size }
+    and every ticket in @boarded { 0 <= ticket < @kinds.size }
+    and every ticket in 0..@kinds.size {
+      @waiting.count_of(ticket) + @boarded.count_of(ticket) == 1
+    }
+    and every behind in 0..@waiting.size {
+      every ahead in 0..behind { @waiting[ahead] < @waiting[behind] }
+    }
+}
+
+// How many parties came after this one and boarded before it.
+pub spec fn Day.times_passed(self, ticket: Int) -> Int {
+  @boarded[..@boarded.find(ticket) else @boarded.size].count(other => other > ticket)
+}
+
+pub spec fn Day.after_joining(self, kind: Size) -> Day {
+  Day { ..self, kinds: @kinds + [kind], waiting: @waiting + [@kinds.size] }
+}
+
+pub spec fn Day.after_boarding(self, at: Int) -> Day {
+  ticket = @waiting.get(at) else return self
+  Day { ..self, waiting: @waiting.without(at), boarded: @boarded + [ticket] }
+}
+
+pub spec fn Day.after_moves(self, moves: [Move]) -> Day {
+  claim result.kinds == @kinds
+
+  last = moves.last() else return self
+  before = @after_moves(moves[..moves.size - 1])
+  match last {
+    :board(at) => before.after_boarding(at)
+    :look | :leave => before
+  }
+}
+
+pub proof fn joining_passes_nobody(day: Day, kind: Size) {
+  require day.accounts_for_everyone()
+  claim day.after_joining(kind).accounts_for_everyone()
+  claim every ticket in 0..day.kinds.size {
+    day.after_joining(kind).times_passed(ticket) == day.times_passed(ticket)
+  }
+
+  claim day.after_joining(kind).times_passed(day.kinds.size) == 0
+}
+
+pub proof fn boarding_passes_those_ahead(day: Day, at: Int) {
+  require day.accounts_for_everyone(), 0 <= at < day.waiting.size
+  claim day.after_boarding(at).accounts_for_everyone()
+  claim every i, ticket in day.waiting {
+    day.after_boarding(at).times_passed(ticket) == day.times_passed(ticket) + Int(i < at)
+  }
+
+  claim every ticket in day.boarded {
+    day.after_boarding(at).times_passed(ticket) == day.times_passed(ticket)
+  }
+
+  prove every ticket in day.waiting { not day.boarded.has(ticket) }
+  prove every i, ticket in day.waiting {
+    day.after_boarding(at).times_passed(ticket) == day.times_passed(ticket) + Int(i < at)
+  } by {
+    later = day.after_boarding(at)
+    prove day.times_passed(ticket) == day.boarded.count(other => other > ticket)
+    if i == at {
+      prove later.boarded.find(ticket) == day.boarded.size
+      prove later.boarded[..day.boarded.size] == day.boarded
+    } else {
+      prove not later.boarded.has(ticket)
+      prove later.times_passed(ticket) == later.boarded.count(other => other > ticket)
+    }
+  }
+}

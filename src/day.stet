@@ -3,12 +3,15 @@
 // The dock keeps a few counters and forgets the rest. A day forgets nothing and has no counters, so
 // a claim about it says what happened to the travelers, and not just what the dock believes.
 import ./dock { Move }
+import ./stand { Stand }
 
 // Each party has a ticket, and they're numbered from 0 in the order that the parties came.
 pub spec data Day {
   kinds: List<Size> = [],  // by ticket
   waiting: List<Int> = [],
-  boarded: List<Int> = [],  // in the order that they boarded
+  boarded: List<Int> = [],       // in the order that they boarded
+  aboard: List<Size> = [],       // the kinds of the parties on the boat that's loading
+  trips: List<List<Size>> = [],  // the same, for each boat that has left
 }
 
 // Each party that came is in exactly one place, and those that wait are in the order that they
@@ -29,14 +32,38 @@ pub spec fn Day.times_passed(self, ticket: Int) -> Int {
   @boarded[..@boarded.find(ticket) else @boarded.size].count(other => other > ticket)
 }
 
+pub spec fn people_in(stand: Stand, kinds: [Size]) -> Int {
+  kinds.sum(kind => stand.parties.get(kind)?.people else 0)
+}
+
+pub spec fn bags_in(stand: Stand, kinds: [Size]) -> Int {
+  kinds.sum(kind => stand.parties.get(kind)?.bags else 0)
+}
+
+// The boats come in turn, and each that has left was within both of its limits.
+pub spec fn Day.overloads_no_boat(self, stand: Stand) -> Bool {
+  every trip, kinds in @trips {
+    boat = stand.boats[trip % stand.boats.size]
+    people_in(stand, kinds) <= boat.seats and bags_in(stand, kinds) <= boat.bags
+  }
+}
+
 pub spec fn Day.after_joining(self, kind: Size) -> Day {
   Day { ..self, kinds: @kinds + [kind], waiting: @waiting + [@kinds.size] }
 }
 
 pub spec fn Day.after_boarding(self, at: Int) -> Day {
   ticket = @waiting.get(at) else return self
-  Day { ..self, waiting: @waiting.without(at), boarded: @boarded + [ticket] }
+  kind = @kinds.get(ticket) else return self
+  Day {
+    ..self,
+    waiting: @waiting.without(at),
+    boarded: @boarded + [ticket],
+    aboard: @aboard + [kind],
+  }
 }
+
+pub spec fn Day.after_leaving(self) -> Day { Day { ..self, aboard: [], trips: @trips + [@aboard] } }
 
 pub spec fn Day.after_moves(self, moves: [Move]) -> Day {
   claim result.kinds == @kinds
@@ -45,7 +72,8 @@ pub spec fn Day.after_moves(self, moves: [Move]) -> Day {
   before = @after_moves(moves[..moves.size - 1])
   match last {
     :board(at) => before.after_boarding(at)
-    :look | :leave => before
+    :leave => before.after_leaving()
+    :look => before
   }
 }
 

@@ -2,7 +2,7 @@
 //
 // The dispatcher only looks at another party when it could change what happens next. That loads
 // the same boats as always seeing the whole window would, and leaves far fewer situations to solve.
-import ./day { Day, boarding_passes_those_ahead, joining_passes_nobody }
+import ./day { Day, bags_in, people_in, boarding_passes_those_ahead, joining_passes_nobody }
 import ./stand { Count, Party, Rule, Stand }
 
 // A party that the dispatcher has seen. Its kind is its type's position in the stand's list.
@@ -39,26 +39,41 @@ pub spec fn Waiting.agrees_with(self, day: Day, ticket: Int) -> Bool {
   day.kinds.get(ticket) == @kind and day.times_passed(ticket) == @passes
 }
 
-pub spec fn Dock.agrees_with(self, day: Day) -> Bool {
+// Whether this is the boat that made that trip, and its count of empty seats is true.
+pub spec fn Departure.agrees_with(self, stand: Stand, day: Day, trip: Int) -> Bool {
+  @boat == trip % stand.boats.size
+    and day.trips.get(trip) is some(kinds)
+    and @empty_seats == stand.boats[@boat].seats - people_in(stand, kinds)
+}
+
+pub spec fn Dock.agrees_with(self, stand: Stand, day: Day) -> Bool {
   day.accounts_for_everyone()
+    and day.overloads_no_boat(stand)
+    and @boat == day.trips.size % stand.boats.size
+    and @people == people_in(stand, day.aboard)
+    and @bags == bags_in(stand, day.aboard)
     and @line.size == day.waiting.size
     and every at, party in @line { party.agrees_with(day, day.waiting[at]) }
 }
 
 // Whether these events are all that happened from one time of the day to the other.
-pub spec fn Events.agree_with(self, before: Day, after: Day) -> Bool {
+pub spec fn Events.agree_with(self, stand: Stand, before: Day, after: Day) -> Bool {
   after.boarded.size == before.boarded.size + @boarded.size
     and before.boarded.is_prefix_of(after.boarded)
     and every ticket in before.boarded { after.times_passed(ticket) == before.times_passed(ticket) }
     and every i, party in @boarded {
       party.agrees_with(after, after.boarded[before.boarded.size + i])
     }
+    and after.trips.size == before.trips.size + @departures.size
+    and every i, departure in @departures {
+      departure.agrees_with(stand, after, before.trips.size + i)
+    }
 }
 
 // Whether the dock and these events are true of the day, once that party has come.
-pub spec fn carries_on(day: Day, kind: Size, dock: Dock, events: Events) -> Bool {
+pub spec fn carries_on(stand: Stand, day: Day, kind: Size, dock: Dock, events: Events) -> Bool {
   later = day.after_joining(kind).after_moves(events.moves)
-  dock.agrees_with(later) and events.agree_with(day, later)
+  dock.agrees_with(stand, later) and events.agree_with(stand, day, later)
 }
 
 // The spec functions from here to `must_leave` state README.md's rule for the claims. They share
@@ -228,6 +243,7 @@ fn Dock.leave(edit self, stand: Stand) -> Departure {
   proved require @people <= stand.boats[@boat].seats and @bags <= stand.boats[@boat].bags
 
   // The next boat is empty, and nobody's place or passes are forgotten.
+  claim @boat == (old @boat + 1) % stand.boats.size
   claim @people == 0 and @bags == 0 and @line == old @line
   claim result.boat == old @boat
     and result.empty_seats == stand.boats[old @boat].seats - old @people
@@ -264,20 +280,20 @@ fn Dock.admit(edit self, stand: Stand, rule: Rule, kind: Size) -> Events {
 
   // No pass is forgotten or made up, whatever the day has been like so far.
   claim every day: Day {
-    if (old self).agrees_with(day) { carries_on(day, kind, self, result) }
+    if (old self).agrees_with(stand, day) { carries_on(stand, day, kind, self, result) }
   }
 
   @line.push(Waiting { kind, passes: 0 })
   var events = Events {}
   prove every day: Day {
-    if (old self).agrees_with(day) { carries_on(day, kind, self, events) }
+    if (old self).agrees_with(stand, day) { carries_on(stand, day, kind, self, events) }
   } by {
     joining_passes_nobody(day, kind)
   }
 
   loop {
     invariant every day: Day {
-      if (old self).agrees_with(day) { carries_on(day, kind, self, events) }
+      if (old self).agrees_with(stand, day) { carries_on(stand, day, kind, self, events) }
     }
 
     spec dock_before = self
@@ -292,7 +308,7 @@ fn Dock.admit(edit self, stand: Stand, rule: Rule, kind: Size) -> Events {
     events.moves = proof_only(events.moves + [move])
     prove events.moves[..events.moves.size - 1] == events_before.moves
     prove every day: Day {
-      if (old self).agrees_with(day) { carries_on(day, kind, self, events) }
+      if (old self).agrees_with(stand, day) { carries_on(stand, day, kind, self, events) }
     } by {
       spec so_far = day.after_joining(kind).after_moves(events_before.moves)
       if move is :board(at) { boarding_passes_those_ahead(so_far, at) }
@@ -316,7 +332,7 @@ pub fn Dock.after(self, stand: Stand, rule: Rule, kind: Size) -> Arrival {
   }
 
   claim every day: Day {
-    if @agrees_with(day) { carries_on(day, kind, result.dock, result.events) }
+    if @agrees_with(stand, day) { carries_on(stand, day, kind, result.dock, result.events) }
   }
 
   var dock = copy self

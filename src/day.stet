@@ -3,7 +3,7 @@
 // The dock keeps a few counters and forgets the rest. A day forgets nothing and has no counters, so
 // a claim about it says what happened to the travelers, and not just what the dock believes.
 import ./dock { Move }
-import ./stand { Stand }
+import ./stand { Count, Stand }
 
 // Each party has a ticket, and they're numbered from 0 in the order that the parties came.
 pub spec data Day {
@@ -30,6 +30,13 @@ pub spec fn Day.accounts_for_everyone(self) -> Bool {
 // How many parties came after this one and boarded before it.
 pub spec fn Day.times_passed(self, ticket: Int) -> Int {
   @boarded[..@boarded.find(ticket) else @boarded.size].count(other => other > ticket)
+}
+
+// No party, whether it has boarded or still waits, has been passed more than the most for its kind.
+pub spec fn Day.is_within(self, most_passes: [Count]) -> Bool {
+  every ticket, kind in @kinds {
+    kind < most_passes.size and @times_passed(ticket) <= most_passes[kind]
+  }
 }
 
 pub spec fn people_in(stand: Stand, kinds: [Size]) -> Int {

@@ -1,6 +1,7 @@
 // The repeating pattern at the front of the line: every state that the dock can get into under one
 // rule, and where each type of party leads from there.
-import ./dock { Arrival, Departure, Dock, Events, Waiting }
+import ./day { Day }
+import ./dock { Arrival, Departure, Dock, Events, Scene, Waiting, carries_on, scene_after }
 import ./stand { Count, Rule, Stand }
 
 // What's counted when a party comes into view.
@@ -25,76 +26,159 @@ fn outcome_of(events: Events) -> Outcome {
 
 data Search { docks: Set<Dock>, most_passes: List<Count> }
 
-// Whether an arrival stays among these docks, and boards nobody who was passed more than this.
-spec fn covers(docks: Set<Dock>, most_passes: [Count], arrival: Arrival) -> Bool {
-  docks.has(arrival.dock) and every party in arrival.events.boarded {
+// Any line of parties, by their kinds. It may be longer than a real list could be.
+pub spec data Line { kinds: List<Size> }
+
+pub spec fn Line.is_for(self, stand: Stand) -> Bool {
+  every kind in @kinds { kind < stand.parties.size }
+}
+
+// Whether this line is served, and no party in it is passed more than the most for its kind. That
+// includes the parties that are still waiting.
+pub spec fn Line.stays_within(self, stand: Stand, rule: Rule, most_passes: [Count]) -> Bool {
+  scene_after(stand, rule, @kinds) is some(scene) and scene.day.is_within(most_passes)
+}
+
+pub spec fn bounds_every_line(stand: Stand, rule: Rule, most_passes: [Count]) -> Bool {
+  most_passes.size == stand.parties.size and every line: Line {
+    if line.is_for(stand) { line.stays_within(stand, rule, most_passes) }
+  }
+}
+
+spec fn are_within(parties: [Waiting], most_passes: [Count]) -> Bool {
+  every party in parties {
     party.kind < most_passes.size and party.passes <= most_passes[party.kind]
+  }
+}
+
+// Whether an arrival stays among these docks, and leaves nobody passed more than this.
+spec fn covers(docks: Set<Dock>, most_passes: [Count], arrival: Arrival) -> Bool {
+  docks.has(arrival.dock)
+    and are_within(arrival.events.boarded, most_passes)
+    and are_within(arrival.dock.line, most_passes)
+}
+
+// Whether the first so many kinds of party, arriving at this dock, are each covered.
+spec fn Search.has_followed(self, stand: Stand, rule: Rule, dock: Dock, kinds: Int) -> Bool {
+  dock.is_sound(stand, rule) and kinds <= stand.parties.size and every kind in 0..kinds {
+    dock.after(stand, rule, kind) returns _
+      and if dock.after(stand, rule, kind) returns next { covers(@docks, @most_passes, next) }
+  }
+}
+
+spec fn Search.is_complete(self, stand: Stand, rule: Rule) -> Bool {
+  @docks.size > 0
+    and @docks.key_at(0) == Dock {}
+    and @most_passes.size == stand.parties.size
+    and every state in 0..@docks.size {
+      @has_followed(stand, rule, @docks.key_at(state), stand.parties.size)
+    }
+}
+
+proof fn search_covers_line(stand: Stand, rule: Rule, found: Search, line: Line) {
+  require found.is_complete(stand, rule), line.is_for(stand)
+  decreases line.kinds.size
+  claim scene_after(stand, rule, line.kinds) is some(scene) and found.docks.has(scene.dock)
+  claim line.stays_within(stand, rule, found.most_passes)
+
+  if line.kinds.last() is some(kind) {
+    shorter = Line { kinds: line.kinds[..line.kinds.size - 1] }
+    search_covers_line(stand, rule, found, shorter)
+    if scene_after(stand, rule, shorter.kinds) is some(before)
+        and found.docks.position(before.dock) is some(state) {
+      prove found.has_followed(stand, rule, found.docks.key_at(state), stand.parties.size)
+      prove found.docks.key_at(state) == before.dock
+      prove kind < stand.parties.size
+      prove before.dock.after(stand, rule, kind) returns _
+      if before.dock.after(stand, rule, kind) returns next {
+        prove covers(found.docks, found.most_passes, next)
+        day = before.day.after_joining(kind).after_moves(next.events.moves)
+        prove scene_after(stand, rule, line.kinds) == Scene { dock: next.dock, day }
+        prove carries_on(stand, before.day, kind, next.dock, next.events)
+        stays_covered(stand, found.most_passes, before.day, day, next)
+      }
+    }
+  }
+}
+
+// Each party boarded earlier, has just boarded, or is still waiting.
+proof fn stays_covered(stand: Stand, most_passes: [Count], before: Day, day: Day, next: Arrival) {
+  require before.accounts_for_everyone(), before.kinds.is_prefix_of(day.kinds)
+  require before.is_within(most_passes)
+  require next.dock.agrees_with(stand, day), next.events.agree_with(stand, before, day)
+  require are_within(next.events.boarded, most_passes), are_within(next.dock.line, most_passes)
+  claim day.is_within(most_passes)
+
+  prove every ticket, kind in day.kinds {
+    kind < most_passes.size and day.times_passed(ticket) <= most_passes[kind]
+  } by {
+    if day.waiting.find(ticket) is some(at) {
+      prove next.dock.line[at].agrees_with(day, ticket)
+    } else if day.boarded.find(ticket) is some(at) {
+      if at < before.boarded.size {
+        prove before.boarded[at] == ticket
+      } else {
+        prove next.events.boarded[at - before.boarded.size].agrees_with(day, ticket)
+      }
+    }
   }
 }
 
 // Follows every possible line, starting from an empty dock.
 fn search(stand: Stand, rule: Rule) -> Search {
   // No line leads out of the docks that were found, so no line has a worse case than was found.
-  claim result.docks.size > 0 and result.docks.key_at(0) == Dock {}
-  claim every dock in result.docks { dock.is_sound(stand, rule) }
-  claim every state in 0..result.docks.size {
-    every kind in 0..stand.parties.size {
-      if result.docks.key_at(state).after(stand, rule, kind) returns next {
-        covers(result.docks, result.most_passes, next)
-      }
-    }
-  }
+  claim result.is_complete(stand, rule)
+  claim bounds_every_line(stand, rule, result.most_passes)
 
-  var docks = Set<Dock>(), most_passes = List<Count>.filled(stand.parties.size, 0), done = 0
-  docks.add(Dock {})
-  while done < docks.size {
-    invariant 0 <= done <= docks.size and docks.size > 0 and docks.key_at(0) == Dock {}
-    invariant most_passes.size == stand.parties.size
-    invariant every dock in docks { dock.is_sound(stand, rule) }
+  var found = Search { docks: Set(), most_passes: List<Count>.filled(stand.parties.size, 0) }
+  var done = 0
+  found.docks.add(Dock {})
+  while done < found.docks.size {
+    invariant 0 <= done <= found.docks.size
+      and found.docks.size > 0
+      and found.docks.key_at(0) == Dock {}
+    invariant found.most_passes.size == stand.parties.size
+    invariant every dock in found.docks { dock.is_sound(stand, rule) }
     invariant every state in 0..done {
-      every other in 0..stand.parties.size {
-        if docks.key_at(state).after(stand, rule, other) returns next {
-          covers(docks, most_passes, next)
-        }
-      }
+      found.has_followed(stand, rule, found.docks.key_at(state), stand.parties.size)
     }
 
     for kind in 0..stand.parties.size {
-      invariant done < docks.size and docks.key_at(0) == Dock {}
-      invariant most_passes.size == stand.parties.size
-      invariant every dock in docks { dock.is_sound(stand, rule) }
+      invariant done < found.docks.size and found.docks.key_at(0) == Dock {}
+      invariant found.most_passes.size == stand.parties.size
+      invariant every dock in found.docks { dock.is_sound(stand, rule) }
       invariant every state in 0..done {
-        every other in 0..stand.parties.size {
-          if docks.key_at(state).after(stand, rule, other) returns next {
-            covers(docks, most_passes, next)
-          }
-        }
+        found.has_followed(stand, rule, found.docks.key_at(state), stand.parties.size)
       }
 
-      invariant every other in 0..kind {
-        if docks.key_at(done).after(stand, rule, other) returns next {
-          covers(docks, most_passes, next)
-        }
-      }
+      invariant found.has_followed(stand, rule, found.docks.key_at(done), kind)
 
-      arrival = docks.key_at(done).after(stand, rule, kind)
-      raise_to_cover(edit most_passes, arrival.events.boarded)
-      docks.add(arrival.dock)
+      arrival = found.docks.key_at(done).after(stand, rule, kind)
+      raise_to_cover(edit found.most_passes, arrival.events.boarded)
+
+      // Those who wait will board with at least these passes, so this changes no worst case. But
+      // with it, the bound doesn't depend on their ever boarding.
+      raise_to_cover(edit found.most_passes, arrival.dock.line)
+      found.docks.add(arrival.dock)
     }
 
     done += 1
   }
 
-  Search { docks, most_passes }
-}
-
-fn raise_to_cover(edit most_passes: [Count], boarded: [Waiting]) {
-  claim every kind in 0..most_passes.size { most_passes[kind] >= (old most_passes)[kind] }
-  claim every party in boarded {
-    party.kind < most_passes.size and party.passes <= most_passes[party.kind]
+  prove every line: Line {
+    if line.is_for(stand) { line.stays_within(stand, rule, found.most_passes) }
+  } by {
+    search_covers_line(stand, rule, found, line)
   }
 
-  for party in boarded {
+  found
+}
+
+fn raise_to_cover(edit most_passes: [Count], parties: [Waiting]) {
+  claim every kind in 0..most_passes.size { most_passes[kind] >= (old most_passes)[kind] }
+  claim are_within(parties, most_passes)
+
+  for party in parties {
     most_passes[party.kind] = max(most_passes[party.kind], party.passes)
   }
 }

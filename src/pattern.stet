@@ -39,10 +39,85 @@ pub spec fn Line.stays_within(self, stand: Stand, rule: Rule, most_passes: [Coun
   scene_after(stand, rule, @kinds) is some(scene) and scene.day.is_within(most_passes)
 }
 
+// Whether some line has a party of this kind that's passed exactly this many times.
+pub spec fn can_be_passed(stand: Stand, rule: Rule, kind: Size, times: Int) -> Bool {
+  any line: Line {
+    scene_after(stand, rule, line.kinds) is some(scene) and any ticket in 0..line.kinds.size {
+      line.kinds[ticket] == kind and scene.day.times_passed(ticket) == times
+    }
+  }
+}
+
 pub spec fn bounds_every_line(stand: Stand, rule: Rule, most_passes: [Count]) -> Bool {
-  most_passes.size == stand.parties.size and every line: Line {
+  every line: Line {
     if line.is_for(stand) { line.stays_within(stand, rule, most_passes) }
   }
+}
+
+pub spec fn are_reached(stand: Stand, rule: Rule, most_passes: [Count]) -> Bool {
+  every kind, most in most_passes { most == 0 or can_be_passed(stand, rule, kind, most) }
+}
+
+// No line is worse than this for any kind of party, and for each kind, some line is as bad.
+pub spec fn is_worst_case(stand: Stand, rule: Rule, most_passes: [Count]) -> Bool {
+  most_passes.size == stand.parties.size
+    and bounds_every_line(stand, rule, most_passes)
+    and are_reached(stand, rule, most_passes)
+}
+
+spec fn can_happen(stand: Stand, rule: Rule, dock: Dock) -> Bool {
+  any line: Line {
+    scene_after(stand, rule, line.kinds) is some(scene) and scene.dock == dock
+  }
+}
+
+spec fn can_all_happen(stand: Stand, rule: Rule, parties: [Waiting]) -> Bool {
+  every party in parties { can_be_passed(stand, rule, party.kind, party.passes) }
+}
+
+spec fn arrival_can_happen(stand: Stand, rule: Rule, next: Arrival) -> Bool {
+  can_happen(stand, rule, next.dock)
+    and can_all_happen(stand, rule, next.dock.line)
+    and can_all_happen(stand, rule, next.events.boarded)
+}
+
+// The line that leads to a dock, with one more party, leads to whatever follows that dock.
+proof fn line_extends(stand: Stand, rule: Rule, dock: Dock, kind: Size, next: Arrival) {
+  require dock.is_sound(stand, rule), kind < stand.parties.size, can_happen(stand, rule, dock)
+  require dock.after(stand, rule, kind) returns _, dock.after(stand, rule, kind) == next
+  claim arrival_can_happen(stand, rule, next)
+
+  prove every line: Line {
+    if scene_after(stand, rule, line.kinds) is some(before) and before.dock == dock {
+      arrival_can_happen(stand, rule, next)
+    }
+  } by {
+    if scene_after(stand, rule, line.kinds) is some(before) {
+      longer = Line { kinds: line.kinds + [kind] }
+      day = before.day.after_joining(kind).after_moves(next.events.moves)
+      prove longer.kinds[..longer.kinds.size - 1] == line.kinds
+      prove scene_after(stand, rule, longer.kinds) == Scene { dock: next.dock, day }
+      prove carries_on(stand, before.day, kind, next.dock, next.events)
+      prove can_happen(stand, rule, next.dock)
+      prove every at, party in next.dock.line {
+        can_be_passed(stand, rule, party.kind, party.passes)
+      } by {
+        is_witness(stand, rule, longer, party, day.waiting[at])
+      }
+
+      prove every at, party in next.events.boarded {
+        can_be_passed(stand, rule, party.kind, party.passes)
+      } by {
+        is_witness(stand, rule, longer, party, day.boarded[before.day.boarded.size + at])
+      }
+    }
+  }
+}
+
+proof fn is_witness(stand: Stand, rule: Rule, line: Line, party: Waiting, ticket: Int) {
+  require scene_after(stand, rule, line.kinds) is some(scene)
+    and party.agrees_with(scene.day, ticket)
+  claim can_be_passed(stand, rule, party.kind, party.passes)
 }
 
 spec fn are_within(parties: [Waiting], most_passes: [Count]) -> Bool {
@@ -128,17 +203,24 @@ proof fn stays_covered(stand: Stand, most_passes: [Count], before: Day, day: Day
 fn search(stand: Stand, rule: Rule) -> Search {
   // No line leads out of the docks that were found, so no line has a worse case than was found.
   claim result.is_complete(stand, rule)
-  claim bounds_every_line(stand, rule, result.most_passes)
+  claim is_worst_case(stand, rule, result.most_passes)
 
   var found = Search { docks: Set(), most_passes: List<Count>.filled(stand.parties.size, 0) }
   var done = 0
   found.docks.add(Dock {})
+  spec nobody = Line { kinds: [] }
+  prove scene_after(stand, rule, nobody.kinds) is some(scene) and scene.dock == Dock {}
+  prove can_happen(stand, rule, Dock {})
   while done < found.docks.size {
     invariant 0 <= done <= found.docks.size
       and found.docks.size > 0
       and found.docks.key_at(0) == Dock {}
     invariant found.most_passes.size == stand.parties.size
-    invariant every dock in found.docks { dock.is_sound(stand, rule) }
+    invariant every dock in found.docks {
+      dock.is_sound(stand, rule) and can_happen(stand, rule, dock)
+    }
+
+    invariant are_reached(stand, rule, found.most_passes)
     invariant every state in 0..done {
       found.has_followed(stand, rule, found.docks.key_at(state), stand.parties.size)
     }
@@ -146,7 +228,11 @@ fn search(stand: Stand, rule: Rule) -> Search {
     for kind in 0..stand.parties.size {
       invariant done < found.docks.size and found.docks.key_at(0) == Dock {}
       invariant found.most_passes.size == stand.parties.size
-      invariant every dock in found.docks { dock.is_sound(stand, rule) }
+      invariant every dock in found.docks {
+        dock.is_sound(stand, rule) and can_happen(stand, rule, dock)
+      }
+
+      invariant are_reached(stand, rule, found.most_passes)
       invariant every state in 0..done {
         found.has_followed(stand, rule, found.docks.key_at(state), stand.parties.size)
       }
@@ -154,6 +240,7 @@ fn search(stand: Stand, rule: Rule) -> Search {
       invariant found.has_followed(stand, rule, found.docks.key_at(done), kind)
 
       arrival = found.docks.key_at(done).after(stand, rule, kind)
+      proof line_extends(stand, rule, found.docks.key_at(done), kind, arrival)
       raise_to_cover(edit found.most_passes, arrival.events.boarded)
 
       // Those who wait will board with at least these passes, so this changes no worst case. But
@@ -177,6 +264,9 @@ fn search(stand: Stand, rule: Rule) -> Search {
 fn raise_to_cover(edit most_passes: [Count], parties: [Waiting]) {
   claim every kind in 0..most_passes.size { most_passes[kind] >= (old most_passes)[kind] }
   claim are_within(parties, most_passes)
+  claim every kind, most in most_passes {
+    most == (old most_passes)[kind] or parties.has(Waiting { kind, passes: most })
+  }
 
   for party in parties {
     most_passes[party.kind] = max(most_passes[party.kind], party.passes)

@@ -41,7 +41,7 @@ fn is_better(one: Figures, other: Figures) -> Bool {
   worst_passes(one) < worst_passes(other)
 }
 
-spec fn is_best(chosen: Figures, rules: [Figures], allowed: Allowance) -> Bool {
+pub spec fn is_best(chosen: Figures, rules: [Figures], allowed: Allowance) -> Bool {
   is_acceptable(chosen, allowed) and every other in rules {
     if is_acceptable(other, allowed) { chosen.empty_seats.is_at_most(other.empty_seats) }
   }

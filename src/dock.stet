@@ -345,6 +345,10 @@ pub spec data Scene { dock: Dock, day: Day }
 // Where things stand once these kinds of party have come, in this order, to an empty dock. It's
 // none if one of them isn't a kind that the stand has, or if `after` doesn't return.
 pub spec fn scene_after(stand: Stand, rule: Rule, kinds: [Size]) -> Scene? {
+  claim if result is not none {
+    every kind in kinds { kind < stand.parties.size }
+  }
+
   // Nobody is lost, no boat is overloaded and every count is true, all day long.
   claim if result is some(scene) {
     scene.day.kinds == kinds

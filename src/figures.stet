@@ -63,6 +63,9 @@ fn Tally.chance_passed(self, kind: Size) -> Fraction {
 }
 
 pub fn measure(stand: Stand, rule: Rule) -> Figures {
+  claim pattern.is_worst_case(stand, rule, result.most_passes)
+  claim result.chance_passed.size == stand.parties.size
+
   found = pattern.explore(stand, rule).merged()
   tally = tally_long_run(stand, found)
   boats = tally.sum_of_departures(_ => 1)

@@ -5,8 +5,7 @@ import cli
 import io
 import json
 import system
-import ./choice
-import ./figures
+import ./advice { Advice }
 import ./report
 import ./stand
 
@@ -36,9 +35,7 @@ fn main() -> u8 {
     }
   }
 
-  rules = taxi_stand.rules.map(rule => figures.measure(taxi_stand, rule))
-  recommended = choice.best(rules, taxi_stand.allowed) else panic("strict order passes nobody")
-  text = report.write(taxi_stand, rules, recommended, options.exact)
+  text = report.write(Advice(taxi_stand), options.exact)
   io.with_stdout(print => print(text)) catch e {
     return report_error(exit_output_lost, "the output is incomplete: {e}")
   }

@@ -275,6 +275,8 @@ fn raise_to_cover(edit most_passes: [Count], parties: [Waiting]) {
 
 // State 0 is the empty dock.
 pub fn explore(stand: Stand, rule: Rule) -> Pattern {
+  claim is_worst_case(stand, rule, result.most_passes)
+
   found = search(stand, rule)
   var steps = List<List<Step>>(), outcomes = Map<Outcome, ()>()
   for dock in found.docks {
@@ -296,6 +298,8 @@ pub fn explore(stand: Stand, rule: Rule) -> Pattern {
 // Merges the states that give the same outcomes for every line that may follow. That's most of them
 // under a rule with no limit on passes, where it only matters whether a party was passed at all.
 pub fn Pattern.merged(self) -> Pattern {
+  claim result.most_passes == @most_passes and result.outcomes == @outcomes
+
   // Start with one group, and split groups whose states step differently until none does.
   var groups = List<Size>.filled(@steps.size, 0), group_count = 1
   loop {

@@ -1,5 +1,6 @@
 // The report that the operator reads.
 import unicode { Align }
+import ./advice { Advice }
 import ./choice
 import ./figures { Figures }
 import ./fraction { Fraction }
@@ -10,10 +11,8 @@ const max_fraction_width = 24
 
 const rounding_note = "Decimals are rounded from exact fractions, which --exact prints.\n"
 
-// The figures are in the order of the stand's rules, so the first are for strict order.
-pub fn write(stand: Stand, rules: [Figures], recommended: Size, is_exact: Bool) -> Text {
-  require rules.size == stand.rules.size
-
+pub fn write(advice: Advice, is_exact: Bool) -> Text {
+  Advice { stand, figures: rules, recommended } = advice
   var sections: List<Text> = [boats_table(stand, rules)]
   if stand.boats.size > 1 { sections.push(fleet_table(stand, rules)) }
   sections.push(passes_table(stand, rules))

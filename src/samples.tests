@@ -64,3 +64,15 @@ pub fn Sample.stand(self) -> Stand {
 }
 
 pub fn Sample.rule(self) -> Rule { rule_of(@window, @max_people, @max_passes, @pick) }
+
+// The same parties and boats, with these rules to compare.
+pub fn with_rules(taxis: Stand, rules: [Rule], allowed: Allowance) -> Stand {
+  Stand.new(Description {
+    parties: taxis.parties,
+    boats: taxis.boats,
+    rules: List.filled_by(rules.size, i => Rule { ..rules[i], name: "rule {i + 1}" }),
+    allowed,
+  }) catch _ {
+    panic("the sample isn't a valid stand")
+  }
+}

@@ -1,0 +1,71 @@
+// What the operator is told: the figures of each rule, and the rule to use.
+import ./choice
+import ./dock { scene_after }
+import ./figures { Figures, measure }
+import ./pattern { Line, is_worst_case }
+import ./stand { Count, Rule, Stand }
+
+// Whether every line is served under this rule, and nobody in it, boarded or still waiting, sees
+// more parties step ahead than the operator allows.
+pub spec fn passes_nobody_too_often(stand: Stand, rule: Rule) -> Bool {
+  every line: Line {
+    if line.is_for(stand) {
+      scene_after(stand, rule, line.kinds) is some(scene) and every ticket in 0..line.kinds.size {
+        scene.day.times_passed(ticket) <= stand.allowed.passes
+      }
+    }
+  }
+}
+
+// The figures are in the order of the stand's rules, so the first are for strict order.
+pub type Advice {
+  pub readonly stand: Stand,
+  pub readonly figures: List<Figures>,
+  pub readonly recommended: Size,
+}
+  claim @recommended < @figures.size and @figures.size == @stand.rules.size
+  // Under the recommended rule, nobody can be passed more often than the operator allows.
+  claim passes_nobody_too_often(@stand, @stand.rules[@recommended])
+  // Each rule has its own figures, and a rule is only over the limit on passes if some line is.
+  claim every at, rule in @stand.rules { @figures[at] == measure(@stand, rule) }
+  claim every at, rule in @stand.rules {
+    passes_nobody_too_often(@stand, rule)
+      == @figures[at].most_passes.all(most => most <= @stand.allowed.passes)
+  }
+  // It's acceptable, and no acceptable rule leaves fewer empty seats.
+  claim choice.is_best(@figures[@recommended], @figures, @stand.allowed)
+
+pub fn Advice.new(stand: Stand) -> Advice {
+  claim result.stand == stand
+
+  figures = stand.rules.map(rule => measure(stand, rule))
+  recommended = choice.best(figures, stand.allowed) else panic("strict order passes nobody")
+  prove every at, rule in stand.rules {
+    passes_nobody_too_often(stand, rule)
+      == figures[at].most_passes.all(most => most <= stand.allowed.passes)
+  } by {
+    worst_case_decides(stand, rule, figures[at].most_passes)
+  }
+
+  Advice { stand, figures, recommended }
+}
+
+proof fn worst_case_decides(stand: Stand, rule: Rule, most_passes: [Count]) {
+  require is_worst_case(stand, rule, most_passes)
+  claim if most_passes.all(most => most <= stand.allowed.passes) {
+    passes_nobody_too_often(stand, rule)
+  }
+
+  claim if passes_nobody_too_often(stand, rule) {
+    most_passes.all(most => most <= stand.allowed.passes)
+  }
+
+  prove every kind, most in most_passes {
+    if passes_nobody_too_often(stand, rule) and most > 0 { most <= stand.allowed.passes }
+  } by {
+    prove pattern.can_be_passed(stand, rule, kind, most)
+    prove every line: Line {
+      if scene_after(stand, rule, line.kinds) is not none { line.is_for(stand) }
+    }
+  }
+}

@@ -1,0 +1,38 @@
+import ./model
+import ./samples { Sample, UpToThree, rule_of, stand_of, with_rules }
+import ./stand { Allowance }
+
+// With five seats, up to three solos step ahead of a four.
+test "the recommended rule is the fullest that the limit allows, wherever it's listed" {
+  rules = [rule_of(2), rule_of(2, max_passes: 1), rule_of(2, max_passes: 2)]
+  (passes, expected) = each((0, "strict order"), (1, "rule 2"), (2, "rule 3"), (3, "rule 1"))
+  allowed = Allowance { passes, percent: none }
+  advice = Advice(with_rules(stand_of([(1, 0, 3), (4, 0, 1)], [(5, 0)]), rules, allowed))
+  expect advice.stand.rules[advice.recommended].name == expected
+}
+
+type UpToHundred = Int where 0 <= it <= 100
+
+test "the model finds no better rule within the limits" (
+  sample: Sample,
+  passes: UpToThree,
+  percent: UpToHundred,
+) {
+  set_time_limit(120s)
+  rules = [sample.rule(), rule_of(2), rule_of(2, max_passes: 1)]
+  taxis =
+    with_rules(sample.stand(), rules, Allowance { passes, percent: stand.Hundredths(percent) })
+  estimates = taxis.rules.map(rule => model.estimate(taxis, rule))
+  chosen = estimates[Advice(taxis).recommended]
+
+  // The model's floats can't tell which side of a limit a chance is on, if it's this close.
+  (limit, error) = (F64(percent) / 100.0, 1e-8)
+  expect chosen.most_passes.all(most => most <= passes)
+  expect chosen.chance_passed.all(chance => chance < limit + error)
+  for other in estimates {
+    if other.most_passes.all(most => most <= passes)
+        and other.chance_passed.all(chance => chance == 0.0 or chance < limit - error) {
+      expect chosen.empty_seats < other.empty_seats + error
+    }
+  }
+}

@@ -26,6 +26,20 @@ fn report_error(exit_code: u8, message: Str) -> u8 {
 }
 
 fn main() -> u8 {
+  // Only a stand that was read and accepted is solved, and the report is on that stand.
+  claim before Advice.new(solved) {
+    any stand.read(_) returned accepted { accepted == solved }
+  }
+
+  claim before report.write(given, _) {
+    any Advice.new(_) returned made { made == given }
+  }
+
+  // If it was accepted and the exit code is 0, that report is all that was printed.
+  claim if result == 0 {
+    not stand.read returned _ or any report.write(_, _) returned text { io.printed() == text.bytes }
+  }
+
   options = cli.read<Options>("water-taxis") catch e { return cli.report(e) }
   taxi_stand = stand.read(io.reader_or_stdin(options.file.path()).read_all()) catch e {
     return match e {

@@ -12,13 +12,16 @@ const max_fraction_width = 24
 const rounding_note = "Decimals are rounded from exact fractions, which --exact prints.\n"
 
 pub fn write(advice: Advice, is_exact: Bool) -> Text {
-  Advice { stand, figures: rules, recommended } = advice
+  // It ends by recommending the advice's rule.
+  claim result.ends_with(recommendation(advice))
+
+  Advice { stand, figures: rules, .. } = advice
   var sections: List<Text> = [boats_table(stand, rules)]
   if stand.boats.size > 1 { sections.push(fleet_table(stand, rules)) }
   sections.push(passes_table(stand, rules))
   sections.push(if is_exact { exact_figures(stand, rules) } else { rounding_note })
-  sections.push(verdicts(stand, rules, recommended))
-  sections.join("\n")
+  sections.push(objections(stand, rules))
+  sections.join("\n") + recommendation(advice)
 }
 
 // Lays out a row for each rule, with its name and then its cells.
@@ -104,7 +107,7 @@ fn exact_figures(stand: Stand, rules: [Figures]) -> Text {
   text
 }
 
-fn verdicts(stand: Stand, rules: [Figures], recommended: Size) -> Text {
+fn objections(stand: Stand, rules: [Figures]) -> Text {
   var text = ""
   for at, rule in rules {
     if choice.objection(rule, stand.allowed) is some(objection) {
@@ -112,11 +115,17 @@ fn verdicts(stand: Stand, rules: [Figures], recommended: Size) -> Text {
     }
   }
 
-  text.add("Recommended: {stand.rules[recommended].name}. ")
-  if recommended == 0 {
+  text
+}
+
+fn recommendation(advice: Advice) -> Text {
+  claim result.starts_with("Recommended: {advice.stand.rules[advice.recommended].name}. ")
+
+  var text = "Recommended: {advice.stand.rules[advice.recommended].name}. "
+  if advice.recommended == 0 {
     text.add("No acceptable rule leaves fewer empty seats.\n")
   } else {
-    gain = seats_gained(rules, recommended).decimal()
+    gain = seats_gained(advice.figures, advice.recommended).decimal()
     text.add("It fills {gain} more seats per boat than strict order.\n")
   }
 

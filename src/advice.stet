@@ -34,6 +34,7 @@ pub type Advice {
   }
   // It's acceptable, and no acceptable rule leaves fewer empty seats.
   claim choice.is_best(@figures[@recommended], @figures, @stand.allowed)
+  claim choice.wins_ties(@recommended, @figures, @stand.allowed)
 
 pub fn Advice.new(stand: Stand) -> Advice {
   claim result.stand == stand

@@ -6,17 +6,34 @@ import ./stand { Allowance, Percent }
 // Each case names the first kind of party that a rule treats worse than is allowed.
 pub type Objection = too_many_passes(Size) | too_likely(Size)
 
+spec fn is_within(chance: Fraction, percent: Percent) -> Bool {
+  chance.numerator.value() * 10_000 <= percent.units * chance.denominator.value()
+}
+
 pub spec fn is_acceptable(figures: Figures, allowed: Allowance) -> Bool {
   figures.most_passes.all(passes => passes <= allowed.passes)
     and if allowed.percent is some(percent) {
-      every chance in figures.chance_passed {
-        chance.numerator.value() * 10_000 <= percent.units * chance.denominator.value()
-      }
+      every chance in figures.chance_passed { is_within(chance, percent) }
     }
 }
 
 pub fn objection(figures: Figures, allowed: Allowance) -> Objection? {
   claim (result is none) == is_acceptable(figures, allowed)
+
+  // It names the first kind that's over a limit, and looks at passes before chances.
+  claim if result is some(:too_many_passes(kind)) {
+    kind < figures.most_passes.size
+      and figures.most_passes[kind] > allowed.passes
+      and figures.most_passes[..kind].all(passes => passes <= allowed.passes)
+  }
+
+  claim if result is some(:too_likely(kind)) {
+    figures.most_passes.all(passes => passes <= allowed.passes)
+      and allowed.percent is some(percent)
+      and kind < figures.chance_passed.size
+      and not is_within(figures.chance_passed[kind], percent)
+      and every chance in figures.chance_passed[..kind] { is_within(chance, percent) }
+  }
 
   if figures.most_passes.find_where(passes => passes > allowed.passes) is some(kind) {
     return :too_many_passes(kind)
@@ -36,6 +53,10 @@ fn worst_passes(figures: Figures) -> Int {
 
 // Of two rules that fill the boats equally well, the one with the milder worst case is better.
 fn is_better(one: Figures, other: Figures) -> Bool {
+  claim result
+    == (one.empty_seats.is_at_most(other.empty_seats)
+      and (not other.empty_seats.is_at_most(one.empty_seats) or is_milder(one, other)))
+
   if one.empty_seats.is_less_than(other.empty_seats) { return true }
   if other.empty_seats.is_less_than(one.empty_seats) { return false }
   worst_passes(one) < worst_passes(other)
@@ -47,15 +68,38 @@ pub spec fn is_best(chosen: Figures, rules: [Figures], allowed: Allowance) -> Bo
   }
 }
 
+// Whether each worst case of the first rule is below some worst case of the second.
+spec fn is_milder(one: Figures, other: Figures) -> Bool {
+  any worst in other.most_passes {
+    every passes in one.most_passes { passes < worst }
+  }
+}
+
+// Of the acceptable rules that leave as few seats empty, none is milder than the one at this
+// position, and it's milder than those that are listed before it.
+pub spec fn wins_ties(chosen: Size, rules: [Figures], allowed: Allowance) -> Bool {
+  chosen < rules.size and every at, other in rules {
+    if is_acceptable(other, allowed) and other.empty_seats.is_at_most(rules[chosen].empty_seats) {
+      if at < chosen {
+        is_milder(rules[chosen], other)
+      } else {
+        not is_milder(other, rules[chosen])
+      }
+    }
+  }
+}
+
 // Returns the position of the best acceptable rule, or the earliest if several are as good.
 pub fn best(rules: [Figures], allowed: Allowance) -> Size? {
   claim (result is none) == rules.all(rule => not is_acceptable(rule, allowed))
   claim if result is some(at) { at < rules.size and is_best(rules[at], rules, allowed) }
+  claim if result is some(at) { wins_ties(at, rules, allowed) }
 
   var chosen: Size? = none
   for at, rule in rules {
     invariant (chosen is none) == rules[..at].all(other => not is_acceptable(other, allowed))
     invariant if chosen is some(i) { i < at and is_best(rules[i], rules[..at], allowed) }
+    invariant if chosen is some(i) { wins_ties(i, rules[..at], allowed) }
 
     if objection(rule, allowed) is not none { continue }
     if chosen is some(rival) and not is_better(rule, rules[rival]) { continue }
@@ -64,6 +108,17 @@ pub fn best(rules: [Figures], allowed: Allowance) -> Size? {
         if is_acceptable(other, allowed) { rule.empty_seats.is_at_most(other.empty_seats) }
       } by {
         fraction.order_is_transitive(rule.empty_seats, rules[rival].empty_seats, other.empty_seats)
+      }
+    }
+
+    if chosen is some(rival) {
+      prove every other in rules[..at] {
+        if is_acceptable(other, allowed) and other.empty_seats.is_at_most(rule.empty_seats) {
+          is_milder(rule, other)
+        }
+      } by {
+        fraction.order_is_transitive(rules[rival].empty_seats, other.empty_seats, rule.empty_seats)
+        fraction.order_is_transitive(other.empty_seats, rule.empty_seats, rules[rival].empty_seats)
       }
     }
 

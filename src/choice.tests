@@ -40,3 +40,15 @@ test "a tie goes to the milder worst case, and then to the earlier rule" {
   half = fraction.of(1, 2)
   expect best([rule(half, 2), rule(half, 1), rule(half, 1)], two_passes) == 1
 }
+
+test "a milder rule doesn't win if it leaves more seats empty" {
+  expect best([rule(fraction.of(1), 2), rule(fraction.of(2), 0)], two_passes) == 0
+}
+
+test "the first kind that's over is named, and passes come before chances" {
+  half = fraction.of(1, 2)
+  both = Figures { ..rule(half, 3), chance_passed: [half, half], most_passes: [3, 4] }
+  expect objection(both, Allowance { passes: 2, percent: 10 }) == :too_many_passes(0)
+  expect objection(both, Allowance { passes: 3, percent: 10 }) == :too_many_passes(1)
+  expect objection(both, Allowance { passes: 4, percent: 10 }) == :too_likely(0)
+}

@@ -18,9 +18,31 @@ import ./modular { Factors, Prime }
 // some state from all of them.
 pub data Chain { weights: List<Int>, next: List<List<Size>> }
 
+// What this many visits to a state send to the target, given where each choice leads.
+spec fn Chain.flow(self, targets: [Size], visits: Int, target: Int) -> Int {
+  range_list(0, targets.size).sum(choice => if targets[choice] == target {
+    visits * (@weights.get(choice) else 0)
+  } else {
+    0
+  })
+}
+
+// What the visits to the first states send to the target.
+spec fn Chain.inflow(self, visits: [Nat], target: Int) -> Int {
+  range_list(0, min(visits.size, @next.size))
+    .sum(state => @flow(@next[state], visits[state].value(), target))
+}
+
+// Some state is visited, and as much flows into each state as flows out of it.
+pub spec fn Chain.is_steady(self, visits: [Nat]) -> Bool {
+  visits.size == @next.size
+    and any count in visits { count.value() > 0 }
+    and every state, count in visits { @inflow(visits, state) == count.value() * @weights.sum() }
+}
+
 // Returns a whole number for each state, in proportion to its share of all visits.
 pub fn Chain.long_run_visits(self) -> List<Nat> {
-  claim @is_balanced(result)
+  claim @is_steady(result)
 
   route = @route()
   solver = @solver(route)
@@ -46,10 +68,18 @@ pub fn Chain.long_run_visits(self) -> List<Nat> {
 
 // Whether one more step leaves these proportions as they are.
 pub fn Chain.is_balanced(self, visits: [Nat]) -> Bool {
+  claim if result { @is_steady(visits) }
+
   if visits.size != @next.size or visits.all(count => count.is_zero()) { return false }
 
   var inflow = List.filled(visits.size, Nat.zero())
-  for state, count in visits { @send_exactly(state, count, edit inflow) }
+  for state, count in visits {
+    invariant inflow.size == visits.size
+    invariant every target, amount in inflow { amount.value() == @inflow(visits[..state], target) }
+
+    @send_exactly(state, count, edit inflow)
+  }
+
   total = natural(@weights.sum())
   for state, count in visits {
     if inflow[state] != count.mul(total) { return false }
@@ -61,7 +91,16 @@ pub fn Chain.is_balanced(self, visits: [Nat]) -> Bool {
 fn natural(number: Int) -> Nat { Nat.from_u64(u64(number)) }
 
 fn Chain.send_exactly(self, state: Size, amount: Nat, edit inflow: [Nat]) {
+  claim every target, sum in inflow {
+    sum.value() == (old inflow)[target].value() + @flow(@next[state], amount.value(), target)
+  }
+
   for choice, target in @next[state] {
+    invariant every other, sum in inflow {
+      sum.value()
+        == (old inflow)[other].value() + @flow(@next[state][..choice], amount.value(), other)
+    }
+
     inflow[target] = inflow[target].add(amount.mul(natural(@weights[choice])))
   }
 }

@@ -19,7 +19,40 @@ pub data Pattern {
   most_passes: List<Count>,  // for each kind, the most times that one party can be passed over
 }
 
+spec fn Pattern.step(self, state: Size, kind: Size) -> Step? { (try @steps.get(state)).get(kind) }
+
+spec fn Pattern.state_after(self, kinds: [Size]) -> Size? {
+  kind = kinds.last() else return 0
+  @step(try @state_after(kinds[..kinds.size - 1]), kind)?.next
+}
+
+// What the pattern says will happen if this kind of party comes after that line.
+spec fn Pattern.outcome_after(self, line: Line, kind: Size) -> Outcome? {
+  step = try @step(try @state_after(line.kinds), kind)
+  @outcomes.get(step.outcome)
+}
+
+spec fn Outcome.records(self, events: Events) -> Bool {
+  @departures == events.departures and every kind: Size {
+    @passed.count_of(kind) == events.boarded.count(party => party.kind == kind and party.passes > 0)
+  }
+}
+
+// Whether following the steps gives the dock's own departures and passed parties, for every line.
+pub spec fn Pattern.predicts(self, stand: Stand, rule: Rule) -> Bool {
+  every line: Line {
+    every kind in 0..stand.parties.size {
+      if scene_after(stand, rule, line.kinds) is some(scene)
+          and scene.dock.after(stand, rule, kind) returns next {
+        @outcome_after(line, kind) is some(outcome) and outcome.records(next.events)
+      }
+    }
+  }
+}
+
 fn outcome_of(events: Events) -> Outcome {
+  claim result.records(events)
+
   passed = events.boarded.filter(party => party.passes > 0).map(party => party.kind)
   Outcome { passed: passed.sorted(), departures: events.departures }
 }
@@ -273,15 +306,75 @@ fn raise_to_cover(edit most_passes: [Count], parties: [Waiting]) {
   }
 }
 
+// Whether this row has the steps that lead from that dock.
+spec fn is_row_for(
+  stand: Stand,
+  rule: Rule,
+  docks: Set<Dock>,
+  outcomes: [Outcome],
+  dock: Dock,
+  row: [Step],
+) -> Bool {
+  dock.is_sound(stand, rule) and row.size <= stand.parties.size and every kind, step in row {
+    if dock.after(stand, rule, kind) returns next {
+      step.next < docks.size
+        and docks.key_at(step.next) == next.dock
+        and step.outcome < outcomes.size
+        and outcomes[step.outcome].records(next.events)
+    }
+  }
+}
+
+proof fn steps_follow_line(
+  stand: Stand,
+  rule: Rule,
+  docks: Set<Dock>,
+  pattern: Pattern,
+  line: Line,
+) {
+  require docks.size > 0, docks.key_at(0) == Dock {}, pattern.steps.size == docks.size
+  require every state, row in pattern.steps {
+    row.size == stand.parties.size
+      and is_row_for(stand, rule, docks, pattern.outcomes, docks.key_at(state), row)
+  }
+
+  decreases line.kinds.size
+  claim if scene_after(stand, rule, line.kinds) is some(scene) {
+    pattern.state_after(line.kinds) is some(state)
+      and state < docks.size
+      and docks.key_at(state) == scene.dock
+  }
+
+  if line.kinds.size > 0 {
+    steps_follow_line(stand, rule, docks, pattern, Line {
+      kinds: line.kinds[..line.kinds.size - 1],
+    })
+  }
+}
+
 // State 0 is the empty dock.
 pub fn explore(stand: Stand, rule: Rule) -> Pattern {
   claim is_worst_case(stand, rule, result.most_passes)
+  claim result.predicts(stand, rule)
 
   found = search(stand, rule)
   var steps = List<List<Step>>(), outcomes = Map<Outcome, ()>()
-  for dock in found.docks {
+  for state in 0..found.docks.size {
+    invariant steps.size == state and every earlier, row in steps {
+      row.size == stand.parties.size
+        and is_row_for(stand, rule, found.docks, outcomes.keys(), found.docks.key_at(earlier), row)
+    }
+
+    dock = found.docks.key_at(state)
     var row = List<Step>()
     for kind in 0..stand.parties.size {
+      invariant every earlier, done in steps {
+        is_row_for(stand, rule, found.docks, outcomes.keys(), found.docks.key_at(earlier), done)
+      }
+
+      invariant row.size == kind
+        and is_row_for(stand, rule, found.docks, outcomes.keys(), dock, row)
+
       arrival = dock.after(stand, rule, kind)
       row.push(Step {
         next: found.docks.position(arrival.dock) else panic("the search found every dock"),
@@ -292,7 +385,19 @@ pub fn explore(stand: Stand, rule: Rule) -> Pattern {
     steps.push(row)
   }
 
-  Pattern { steps, outcomes: outcomes.keys(), most_passes: found.most_passes }
+  spec docks = found.docks
+  pattern = Pattern { steps, outcomes: outcomes.keys(), most_passes: found.most_passes }
+  prove every line: Line {
+    if scene_after(stand, rule, line.kinds) is some(scene) {
+      pattern.state_after(line.kinds) is some(state)
+        and state < docks.size
+        and docks.key_at(state) == scene.dock
+    }
+  } by {
+    steps_follow_line(stand, rule, docks, pattern, line)
+  }
+
+  pattern
 }
 
 // Merges the states that give the same outcomes for every line that may follow. That's most of them

@@ -400,23 +400,76 @@ pub fn explore(stand: Stand, rule: Rule) -> Pattern {
   pattern
 }
 
+// Whether these two rows are the same, once each state in the first is replaced by its group.
+spec fn is_grouped(row: [Step], groups: [Size], grouped: [Step]) -> Bool {
+  grouped.size == row.size and every kind, step in row {
+    groups.get(step.next) == grouped[kind].next and step.outcome == grouped[kind].outcome
+  }
+}
+
+// Whether each of the first states has a group in `refined`, whose row is that state's.
+spec fn are_grouped(
+  steps: [List<Step>],
+  groups: [Size],
+  refined: [Size],
+  rows: [List<Step>],
+) -> Bool {
+  refined.size <= steps.size
+    and (refined.is_empty() or refined[0] == 0)
+    and every state, group in refined {
+      group < rows.size and is_grouped(steps[state], groups, rows[group])
+    }
+}
+
+proof fn groups_follow_line(full: Pattern, merged: Pattern, groups: [Size], line: Line) {
+  require groups.size == full.steps.size, are_grouped(full.steps, groups, groups, merged.steps)
+  decreases line.kinds.size
+  claim if full.state_after(line.kinds) is some(state) and state < groups.size {
+    merged.state_after(line.kinds) == groups[state]
+  }
+
+  if line.kinds.size > 0 {
+    groups_follow_line(full, merged, groups, Line { kinds: line.kinds[..line.kinds.size - 1] })
+  }
+}
+
 // Merges the states that give the same outcomes for every line that may follow. That's most of them
 // under a rule with no limit on passes, where it only matters whether a party was passed at all.
 pub fn Pattern.merged(self) -> Pattern {
   claim result.most_passes == @most_passes and result.outcomes == @outcomes
+  claim every line: Line {
+    every kind: Size {
+      if @outcome_after(line, kind) is some(outcome) { result.outcome_after(line, kind) == outcome }
+    }
+  }
 
   // Start with one group, and split groups whose states step differently until none does.
-  var groups = List<Size>.filled(@steps.size, 0), group_count = 1
+  var groups = List<Size>.filled(@steps.size, 0)
   loop {
-    var rows = Map<List<Step>, ()>()
-    groups = @steps.map(row => {
+    var rows = Map<List<Step>, ()>(), refined = List<Size>()
+    for state, row in @steps {
+      invariant refined.size == state and (state > 0 or rows.size == 0)
+      invariant are_grouped(@steps, groups, refined, rows.keys())
+
       between_groups = row.map(step => Step { ..step, next: groups[step.next] })
-      Size(rows.position_or_insert(between_groups, ()))
-    })
+      refined.push(rows.position_or_insert(between_groups, ()))
+    }
 
     // Groups are numbered in the order of their first states, so if none split, none was
     // renumbered.
-    if rows.size == group_count { return Pattern { ..self, steps: rows.keys() } }
-    group_count = rows.size
+    if refined == groups {
+      merged = Pattern { ..self, steps: rows.keys() }
+      prove every line: Line {
+        if @state_after(line.kinds) is some(state) and state < groups.size {
+          merged.state_after(line.kinds) == groups[state]
+        }
+      } by {
+        groups_follow_line(self, merged, groups, line)
+      }
+
+      return merged
+    }
+
+    groups = refined
   }
 }

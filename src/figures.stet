@@ -1,9 +1,9 @@
 // What one rule does in the long run, when the line never empties.
-import big { Integer }
+import big { Integer, Nat }
 import ./chain { Chain }
 import ./dock { Departure }
 import ./fraction { Fraction }
-import ./pattern { Outcome, Pattern }
+import ./pattern { Outcome, Pattern, Step }
 import ./stand { Count, Rule, Stand }
 
 pub data Figures {
@@ -16,44 +16,145 @@ pub data Figures {
   most_passes: List<Count>,             // for each kind, the most that one party can suffer
 }
 
+// A pattern, and how often each of its states is visited.
+pub spec data LongRun { pattern: Pattern, chain: Chain, visits: List<Nat> }
+
+// Whether the chain has the stand's mix and the pattern's steps, and the visits balance it.
+spec fn LongRun.is_steady(self, stand: Stand) -> Bool {
+  @chain.weights.size == stand.parties.size
+    and any scale: Int {
+      scale > 0
+        and every kind, party in stand.parties { @chain.weights[kind] * scale == party.share }
+    }
+    and @chain.next == @pattern.steps.map(row => row.map(step => step.next))
+    and @chain.is_steady(@visits)
+}
+
+spec fn times_in_row(row: [Step], visits: Int, weights: [Int], outcome: Int) -> Int {
+  range_list(0, row.size)
+    .sum(kind => if row[kind].outcome == outcome { visits * (weights.get(kind) else 0) } else { 0 })
+}
+
+// How often the outcome at this position comes up.
+spec fn times_of(steps: [List<Step>], visits: [Nat], weights: [Int], outcome: Int) -> Int {
+  range_list(0, min(steps.size, visits.size))
+    .sum(state => times_in_row(steps[state], visits[state].value(), weights, outcome))
+}
+
+spec fn LongRun.total(self, amount: fn(Outcome) -> Int) -> Int {
+  range_list(0, @pattern.outcomes.size).sum(at => {
+    times_of(@pattern.steps, @visits, @chain.weights, at) * amount(@pattern.outcomes[at])
+  })
+}
+
+spec fn LongRun.arrivals(self, kind: Int) -> Int {
+  @visits.sum(count => count.value()) * (@chain.weights.get(kind) else 0)
+}
+
+// Whether the figures that decide the choice are exactly the averages over this long run.
+spec fn Figures.are_averages(self, run: LongRun) -> Bool {
+  @empty_seats.is_ratio(
+    run.total(outcome => outcome.departures.sum(trip => trip.empty_seats)),
+    run.total(outcome => outcome.departures.size),
+  )
+    and every kind, chance in @chance_passed {
+      chance.is_ratio(
+        run.total(outcome => outcome.passed.count(other => other == kind)),
+        run.arrivals(kind),
+      )
+    }
+}
+
 // How often things happen, in a stretch of time that's long enough to make each a whole number.
-data Tally { arrivals: List<Integer>, outcomes: List<(Outcome, Integer)> }
+data Tally { arrivals: List<Integer>, outcomes: List<(Outcome, Integer)>, run: ProofOnly<LongRun> }
+
+spec fn Tally.is_true(self) -> Bool {
+  @outcomes.size == @run.pattern.outcomes.size
+    and every at, (outcome, times) in @outcomes {
+      outcome == @run.pattern.outcomes[at]
+        and times.value() == times_of(@run.pattern.steps, @run.visits, @run.chain.weights, at)
+    }
+    and every kind, count in @arrivals { count.value() == @run.arrivals(kind) }
+}
 
 fn tally_long_run(stand: Stand, pattern: Pattern) -> Tally {
+  claim result.run.pattern == pattern and result.run.is_steady(stand) and result.is_true()
+
   // Smaller weights make for shorter numbers, and the same chances.
   var common = 0
-  for party in stand.parties { common = common.gcd(party.share) }
+  for kind, party in stand.parties {
+    invariant common >= 0
+      and every earlier in stand.parties[..kind] { common > 0 and earlier.share % common == 0 }
+
+    common = common.gcd(party.share)
+  }
+
   weights = stand.parties.map(party => party.share / common)
 
   // The chain settles into only one pattern, since a long run of one kind of party brings the dock
   // to the same state from any other.
   next = pattern.steps.map(row => row.map(step => step.next))
-  visits = Chain { weights, next }.long_run_visits()
+  chain = Chain { weights, next }
+  visits = chain.long_run_visits()
 
   var all_visits = Integer.from_int(0)
   var outcomes = pattern.outcomes.map(outcome => (outcome, Integer.from_int(0)))
   for state, row in pattern.steps {
+    invariant all_visits.value() == visits[..state].sum(count => count.value())
+    invariant outcomes.size == pattern.outcomes.size and every at, (outcome, times) in outcomes {
+      outcome == pattern.outcomes[at]
+        and times.value() == times_of(pattern.steps[..state], visits, weights, at)
+    }
+
     count = visits[state].to_integer()
     all_visits = all_visits.add(count)
     for kind, step in row {
+      invariant outcomes.size == pattern.outcomes.size and every at, (outcome, times) in outcomes {
+        outcome == pattern.outcomes[at]
+          and times.value()
+            == times_of(pattern.steps[..state], visits, weights, at)
+              + times_in_row(row[..kind], count.value(), weights, at)
+      }
+
       edit times = outcomes[step.outcome].1
       times = times.add(count.mul_int(weights[kind]))
     }
   }
 
-  Tally { arrivals: weights.map(weight => all_visits.mul_int(weight)), outcomes }
+  Tally {
+    arrivals: weights.map(weight => all_visits.mul_int(weight)),
+    outcomes,
+    run: proof_only(LongRun { pattern, chain, visits }),
+  }
 }
 
 fn Tally.sum_of_departures(self, amount: fn(Departure) -> Int) -> Integer {
+  claim result.value()
+    == @outcomes.sum(((outcome, times)) => times.value() * outcome.departures.sum(amount))
+
   var sum = Integer.from_int(0)
-  for (outcome, times) in @outcomes {
-    for departure in outcome.departures { sum = sum.add(times.mul_int(amount(departure))) }
+  for at, (outcome, times) in @outcomes {
+    invariant sum.value()
+      == @outcomes[..at].sum(((done, count)) => count.value() * done.departures.sum(amount))
+
+    spec before = sum.value()
+    for i, departure in outcome.departures {
+      invariant sum.value() == before + times.value() * outcome.departures[..i].sum(amount)
+
+      sum = sum.add(times.mul_int(amount(departure)))
+    }
   }
 
   sum
 }
 
 fn Tally.chance_passed(self, kind: Size) -> Fraction {
+  proved require @is_true()
+  claim result.is_ratio(
+    @run.total(outcome => outcome.passed.count(other => other == kind)),
+    @run.arrivals(kind),
+  )
+
   var passed = Integer.from_int(0)
   for (outcome, times) in @outcomes {
     passed = passed.add(times.mul_int(outcome.passed.count(other => other == kind)))
@@ -65,9 +166,14 @@ fn Tally.chance_passed(self, kind: Size) -> Fraction {
 pub fn measure(stand: Stand, rule: Rule) -> Figures {
   claim pattern.is_worst_case(stand, rule, result.most_passes)
   claim result.chance_passed.size == stand.parties.size
+  claim any run: LongRun {
+    run.pattern.predicts(stand, rule) and run.is_steady(stand) and result.are_averages(run)
+  }
 
   found = pattern.explore(stand, rule).merged()
+  prove found.predicts(stand, rule)
   tally = tally_long_run(stand, found)
+  spec run = tally.run
   boats = tally.sum_of_departures(_ => 1)
   seats = tally.sum_of_departures(departure => stand.boats[departure.boat].seats)
   empty_seats = tally.sum_of_departures(departure => departure.empty_seats)
@@ -79,7 +185,14 @@ pub fn measure(stand: Stand, rule: Rule) -> Figures {
     spare_bags = spare_bags.sub(tally.arrivals[kind].mul_int(party.bags))
   }
 
-  Figures {
+  prove every outcome in run.pattern.outcomes {
+    outcome.departures.sum(_ => 1) == outcome.departures.size
+  }
+
+  prove boats.value() == run.total(outcome => outcome.departures.size)
+  prove empty_seats.value()
+    == run.total(outcome => outcome.departures.sum(trip => trip.empty_seats))
+  figures = Figures {
     empty_seats: Fraction(empty_seats, boats),
     empty_seats_by_boat: List.filled_by(
       stand.boats.size,
@@ -94,4 +207,8 @@ pub fn measure(stand: Stand, rule: Rule) -> Figures {
     chance_passed: List.filled_by(stand.parties.size, kind => tally.chance_passed(kind)),
     most_passes: found.most_passes,
   }
+
+  prove figures.are_averages(run)
+  prove run.pattern.predicts(stand, rule) and run.is_steady(stand)
+  figures
 }

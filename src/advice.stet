@@ -60,13 +60,4 @@ proof fn worst_case_decides(stand: Stand, rule: Rule, most_passes: [Count]) {
   claim if passes_nobody_too_often(stand, rule) {
     most_passes.all(most => most <= stand.allowed.passes)
   }
-
-  prove every kind, most in most_passes {
-    if passes_nobody_too_often(stand, rule) and most > 0 { most <= stand.allowed.passes }
-  } by {
-    prove pattern.can_be_passed(stand, rule, kind, most)
-    prove every line: Line {
-      if scene_after(stand, rule, line.kinds) is not none { line.is_for(stand) }
-    }
-  }
 }

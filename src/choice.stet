@@ -103,15 +103,15 @@ pub fn best(rules: [Figures], allowed: Allowance) -> Size? {
 
     if objection(rule, allowed) is not none { continue }
     if chosen is some(rival) and not is_better(rule, rules[rival]) { continue }
+
+    // A rule that beats the best so far beats all that the best did.
     if chosen is some(rival) {
       prove every other in rules[..at] {
         if is_acceptable(other, allowed) { rule.empty_seats.is_at_most(other.empty_seats) }
       } by {
         fraction.order_is_transitive(rule.empty_seats, rules[rival].empty_seats, other.empty_seats)
       }
-    }
 
-    if chosen is some(rival) {
       prove every other in rules[..at] {
         if is_acceptable(other, allowed) and other.empty_seats.is_at_most(rule.empty_seats) {
           is_milder(rule, other)

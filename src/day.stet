@@ -106,17 +106,4 @@ pub proof fn boarding_passes_those_ahead(day: Day, at: Int) {
   }
 
   prove every ticket in day.waiting { not day.boarded.has(ticket) }
-  prove every i, ticket in day.waiting {
-    day.after_boarding(at).times_passed(ticket) == day.times_passed(ticket) + Int(i < at)
-  } by {
-    later = day.after_boarding(at)
-    prove day.times_passed(ticket) == day.boarded.count(other => other > ticket)
-    if i == at {
-      prove later.boarded.find(ticket) == day.boarded.size
-      prove later.boarded[..day.boarded.size] == day.boarded
-    } else {
-      prove not later.boarded.has(ticket)
-      prove later.times_passed(ticket) == later.boarded.count(other => other > ticket)
-    }
-  }
 }

@@ -133,10 +133,7 @@ fn Tally.sum_of_departures(self, amount: fn(Departure) -> Int) -> Integer {
     == @outcomes.sum(((outcome, times)) => times.value() * outcome.departures.sum(amount))
 
   var sum = Integer.from_int(0)
-  for at, (outcome, times) in @outcomes {
-    invariant sum.value()
-      == @outcomes[..at].sum(((done, count)) => count.value() * done.departures.sum(amount))
-
+  for (outcome, times) in @outcomes {
     spec before = sum.value()
     for i, departure in outcome.departures {
       invariant sum.value() == before + times.value() * outcome.departures[..i].sum(amount)

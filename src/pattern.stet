@@ -128,29 +128,14 @@ proof fn line_extends(stand: Stand, rule: Rule, dock: Dock, kind: Size, next: Ar
     if scene_after(stand, rule, line.kinds) is some(before) {
       longer = Line { kinds: line.kinds + [kind] }
       day = before.day.after_joining(kind).after_moves(next.events.moves)
-      prove longer.kinds[..longer.kinds.size - 1] == line.kinds
       prove scene_after(stand, rule, longer.kinds) == Scene { dock: next.dock, day }
       prove carries_on(stand, before.day, kind, next.dock, next.events)
-      prove can_happen(stand, rule, next.dock)
-      prove every at, party in next.dock.line {
-        can_be_passed(stand, rule, party.kind, party.passes)
-      } by {
-        is_witness(stand, rule, longer, party, day.waiting[at])
-      }
 
       prove every at, party in next.events.boarded {
         can_be_passed(stand, rule, party.kind, party.passes)
-      } by {
-        is_witness(stand, rule, longer, party, day.boarded[before.day.boarded.size + at])
       }
     }
   }
-}
-
-proof fn is_witness(stand: Stand, rule: Rule, line: Line, party: Waiting, ticket: Int) {
-  require scene_after(stand, rule, line.kinds) is some(scene)
-    and party.agrees_with(scene.day, ticket)
-  claim can_be_passed(stand, rule, party.kind, party.passes)
 }
 
 spec fn are_within(parties: [Waiting], most_passes: [Count]) -> Bool {
@@ -199,10 +184,7 @@ proof fn search_covers_line(stand: Stand, rule: Rule, found: Search, line: Line)
       prove kind < stand.parties.size
       prove before.dock.after(stand, rule, kind) returns _
       if before.dock.after(stand, rule, kind) returns next {
-        prove covers(found.docks, found.most_passes, next)
         day = before.day.after_joining(kind).after_moves(next.events.moves)
-        prove scene_after(stand, rule, line.kinds) == Scene { dock: next.dock, day }
-        prove carries_on(stand, before.day, kind, next.dock, next.events)
         stays_covered(stand, found.most_passes, before.day, day, next)
       }
     }
@@ -216,20 +198,6 @@ proof fn stays_covered(stand: Stand, most_passes: [Count], before: Day, day: Day
   require next.dock.agrees_with(stand, day), next.events.agree_with(stand, before, day)
   require are_within(next.events.boarded, most_passes), are_within(next.dock.line, most_passes)
   claim day.is_within(most_passes)
-
-  prove every ticket, kind in day.kinds {
-    kind < most_passes.size and day.times_passed(ticket) <= most_passes[kind]
-  } by {
-    if day.waiting.find(ticket) is some(at) {
-      prove next.dock.line[at].agrees_with(day, ticket)
-    } else if day.boarded.find(ticket) is some(at) {
-      if at < before.boarded.size {
-        prove before.boarded[at] == ticket
-      } else {
-        prove next.events.boarded[at - before.boarded.size].agrees_with(day, ticket)
-      }
-    }
-  }
 }
 
 // Follows every possible line, starting from an empty dock.

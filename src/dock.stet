@@ -278,7 +278,7 @@ fn Dock.admit(edit self, stand: Stand, rule: Rule, kind: Size) -> Events {
       == of_kind(old @line, other) + Int(other == kind)
   }
 
-  // No pass is forgotten or made up, whatever the day has been like so far.
+  // Every count of passes, people and bags stays true, whatever the day has been like so far.
   claim every day: Day {
     if (old self).agrees_with(stand, day) { carries_on(stand, day, kind, self, result) }
   }
@@ -296,7 +296,6 @@ fn Dock.admit(edit self, stand: Stand, rule: Rule, kind: Size) -> Events {
       if (old self).agrees_with(stand, day) { carries_on(stand, day, kind, self, events) }
     }
 
-    spec dock_before = self
     spec events_before = events
     move = @next_move(stand, rule)
     match move {
@@ -323,9 +322,13 @@ pub fn Dock.after(self, stand: Stand, rule: Rule, kind: Size) -> Arrival {
   proved require @is_sound(stand, rule) and kind < stand.parties.size
   claim result.dock.is_sound(stand, rule)
   claim every party in result.events.boarded { party.is_sound(stand, rule) }
+
+  // It's this rule that's followed.
+  claim before Dock.board(dock, _, at) { dock.must_call(stand, rule, at) }
+  claim before Dock.leave(dock, _) { dock.must_leave(stand, rule) }
   claim result.dock.must_look(stand, rule)
 
-  // Nobody vanishes, and no pass is forgotten or made up.
+  // Nobody vanishes, and every count of passes, people and bags stays true.
   claim every other: Size {
     of_kind(result.dock.line, other) + of_kind(result.events.boarded, other)
       == of_kind(@line, other) + Int(other == kind)

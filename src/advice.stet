@@ -1,8 +1,7 @@
 // What the operator is told: the figures of each rule, and the rule to use.
 import ./choice
-import ./dock { scene_after }
 import ./figures { Figures, measure }
-import ./pattern { Line, is_worst_case }
+import ./lines { Line, is_worst_case, scene_after }
 import ./stand { Count, Rule, Stand }
 
 // Whether every line is served under this rule, and nobody in it, boarded or still waiting, sees

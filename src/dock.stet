@@ -342,31 +342,3 @@ pub fn Dock.after(self, stand: Stand, rule: Rule, kind: Size) -> Arrival {
   events = dock.admit(stand, rule, kind)
   Arrival { dock, events }
 }
-
-pub spec data Scene { dock: Dock, day: Day }
-
-// Where things stand once these kinds of party have come, in this order, to an empty dock. It's
-// none if one of them isn't a kind that the stand has, or if `after` doesn't return.
-pub spec fn scene_after(stand: Stand, rule: Rule, kinds: [Size]) -> Scene? {
-  claim if result is not none {
-    every kind in kinds { kind < stand.parties.size }
-  }
-
-  // Nobody is lost, no boat is overloaded and every count is true, all day long.
-  claim if result is some(scene) {
-    scene.day.kinds == kinds
-      and scene.dock.is_sound(stand, rule)
-      and scene.dock.agrees_with(stand, scene.day)
-  }
-
-  kind = kinds.last() else return Scene { dock: Dock {}, day: Day {} }
-  before = try scene_after(stand, rule, kinds[..kinds.size - 1])
-  if kind < stand.parties.size and before.dock.after(stand, rule, kind) returns next {
-    return Scene {
-      dock: next.dock,
-      day: before.day.after_joining(kind).after_moves(next.events.moves),
-    }
-  }
-
-  none
-}

@@ -3,6 +3,7 @@ import big { Integer, Nat }
 import ./chain { Chain }
 import ./dock { Departure }
 import ./fraction { Fraction }
+import ./lines
 import ./pattern { Outcome, Pattern, Step }
 import ./stand { Count, Rule, Stand }
 
@@ -161,7 +162,7 @@ fn Tally.chance_passed(self, kind: Size) -> Fraction {
 }
 
 pub fn measure(stand: Stand, rule: Rule) -> Figures {
-  claim pattern.is_worst_case(stand, rule, result.most_passes)
+  claim lines.is_worst_case(stand, rule, result.most_passes)
   claim result.chance_passed.size == stand.parties.size
   claim any run: LongRun {
     run.pattern.predicts(stand, rule) and run.is_steady(stand) and result.are_averages(run)

@@ -1,0 +1,83 @@
+import ./samples { Sample, rule_of, stand_of, with_rules }
+import ./stand { Allowance, Rule }
+
+fn advice_on(taxis: Stand, rules: [Rule], passes: Int) -> Advice {
+  Advice(with_rules(taxis, rules, Allowance { passes, percent: none }))
+}
+
+// Returns the lines that follow this heading, up to the next blank one, each with single spaces.
+fn section(report: Str, heading: Str) -> List<Text> {
+  (_, some(rest)) = report.cut_text(heading) else return []
+  rest.cut_text("\n\n").0.lines()[1..].map(line => line.words().list().join(" "))
+}
+
+test "each figure is printed in its own rule's row and its own column" (sample: Sample) {
+  set_time_limit(120s)
+  advice = advice_on(sample.stand(), [sample.rule(), rule_of(2)], passes: 1)
+  report = write(advice, is_exact: true)
+  exact = section(report, "Exact figures")
+  has_fleet = advice.stand.boats.size > 1
+  var expected_exact = List<Text>()
+  for at, rule in advice.figures {
+    name = advice.stand.rules[at].name
+    gain = advice.figures[0].empty_seats.minus(rule.empty_seats)
+    exactly = if report.contains("Exactly") { " {rule.empty_seats.exact()}" } else { "" }
+    shares = "{rule.seats_filled.percent()} {rule.leaving_full.percent()}"
+    expect section(report, "Per boat")[1 + at]
+      == "{name} {rule.empty_seats.decimal()}{exactly} {gain.decimal()} {shares} "
+        + rule.spare_bags.decimal()
+
+    by_boat = rule.empty_seats_by_boat.map(seats => seats.decimal()).join(" ")
+    fleet_row = section(report, "Empty seats on each boat").get(1 + at)
+    expect if has_fleet { fleet_row == "{name} {by_boat}" } else { fleet_row is none }
+
+    var passes_row = "{name}"
+    for kind, most in rule.most_passes {
+      passes_row.add(
+        if most > 0 { " {rule.chance_passed[kind].percent()} ({most})" } else { " never" }
+      )
+    }
+
+    expect section(report, "Chance of being passed")[1 + at] == passes_row
+
+    expected_exact.extend(["{name}", "empty seats: {rule.empty_seats.exact()}"])
+    for boat, seats in rule.empty_seats_by_boat {
+      if has_fleet {
+        expected_exact.push("empty seats on boat {boat}: {seats.exact()}")
+      }
+    }
+
+    expected_exact.push("gain: {gain.exact()}")
+    expected_exact.push("seats filled: {rule.seats_filled.exact()}")
+    expected_exact.push("leave full: {rule.leaving_full.exact()}")
+    expected_exact.push("spare bags: {rule.spare_bags.exact()}")
+    for kind, chance in rule.chance_passed {
+      expected_exact.push("party {kind} passed over: {chance.exact()}")
+    }
+  }
+
+  expect exact == expected_exact
+}
+
+// With five seats, up to three solos step ahead of a four.
+test "each rule that's over the limit is named, with its own worst case" {
+  rules = [rule_of(2), rule_of(2, max_passes: 2), rule_of(2, max_passes: 1)]
+  advice = advice_on(stand_of([(1, 0, 1), (4, 0, 1)], [(5, 0)]), rules, passes: 1)
+  expect write(advice, is_exact: false).lines().filter(line => line.starts_with("Not")) == [
+    `Not acceptable: rule 1. "party 1" can be passed 3 times, and the limit is 1.`,
+    `Not acceptable: rule 2. "party 1" can be passed 2 times, and the limit is 1.`,
+  ]
+}
+
+test "the exact column is left out once any one of its fractions is over 24 characters" {
+  var widest_seen = Set<Int>(), share = 2
+  while share < 1_000_000 {
+    advice = advice_on(stand_of([(1, 0, share), (2, 0, 1)], [(2, 0)]), [rule_of(2)], passes: 1)
+    widest = advice.figures.map(rule => rule.empty_seats.exact().size).max() else 0
+    widest_seen.add(widest)
+    expect write(advice, is_exact: false).contains("Exactly") == (widest <= 24)
+    share += share / 2
+  }
+
+  expect widest_seen.has(24) and widest_seen.has(25)
+}

@@ -64,3 +64,17 @@ test "merging changes no outcome" (sample: Sample, seed: u64) {
     group = merged.steps[group][kind].next
   }
 }
+
+// The solver needs this, since otherwise the long run would depend on how the day began.
+test "some state can be reached from every other" (sample: Sample) {
+  steps = explore(sample.stand(), sample.rule()).merged().steps
+
+  // A run of the first kind of party ends in a cycle. Every state has to lead into that same one.
+  var landmark = 0
+  for _ in steps { landmark = steps[landmark][0].next }
+  for start in 0..steps.size {
+    var state = start, seen = Set<Int>()
+    while state != landmark and seen.add(state) { state = steps[state][0].next }
+    expect state == landmark
+  }
+}

@@ -165,11 +165,14 @@ pub fn measure(stand: Stand, rule: Rule) -> Figures {
   claim lines.is_worst_case(stand, rule, result.most_passes)
   claim result.chance_passed.size == stand.parties.size
   claim any run: LongRun {
-    run.pattern.predicts(stand, rule) and run.is_steady(stand) and result.are_averages(run)
+    run.pattern.predicts(stand, rule)
+      and run.pattern.reaches_every_state(stand)
+      and run.is_steady(stand)
+      and result.are_averages(run)
   }
 
   found = pattern.explore(stand, rule).merged()
-  prove found.predicts(stand, rule)
+  prove found.predicts(stand, rule) and found.reaches_every_state(stand)
   tally = tally_long_run(stand, found)
   spec run = tally.run
   boats = tally.sum_of_departures(_ => 1)

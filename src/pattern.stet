@@ -53,6 +53,17 @@ pub spec fn Pattern.predicts(self, stand: Stand, rule: Rule) -> Bool {
   }
 }
 
+spec fn Pattern.reaches(self, stand: Stand, state: Int) -> Bool {
+  any line: Line {
+    line.is_for(stand) and @state_after(line.kinds) is some(end) and end == state
+  }
+}
+
+// A state that no line leads to could have any steps at all, and a long run of its own.
+pub spec fn Pattern.reaches_every_state(self, stand: Stand) -> Bool {
+  every state in 0..@steps.size { @reaches(stand, state) }
+}
+
 fn outcome_of(events: Events) -> Outcome {
   claim result.records(events)
 
@@ -96,6 +107,7 @@ spec fn Search.is_complete(self, stand: Stand, rule: Rule) -> Bool {
 fn search(stand: Stand, rule: Rule) -> Search {
   // No line leads out of the docks that were found, so no line has a worse case than was found.
   claim result.is_complete(stand, rule)
+  claim every dock in result.docks { can_happen(stand, rule, dock) }
   claim is_worst_case(stand, rule, result.most_passes)
 
   var found = Search { docks: Set(), most_passes: List<Count>.filled(stand.parties.size, 0) }
@@ -169,7 +181,7 @@ fn raise_to_cover(edit most_passes: [Count], parties: [Waiting]) {
 // State 0 is the empty dock.
 pub fn explore(stand: Stand, rule: Rule) -> Pattern {
   claim is_worst_case(stand, rule, result.most_passes)
-  claim result.predicts(stand, rule)
+  claim result.predicts(stand, rule) and result.reaches_every_state(stand)
 
   found = search(stand, rule)
   var steps = List<List<Step>>(), outcomes = Map<Outcome, ()>()
@@ -211,6 +223,15 @@ pub fn explore(stand: Stand, rule: Rule) -> Pattern {
     steps_follow_line(stand, rule, docks, pattern, line)
   }
 
+  prove every state in 0..docks.size { pattern.reaches(stand, state) } by {
+    prove can_happen(stand, rule, docks.key_at(state))
+    prove every line: Line {
+      if scene_after(stand, rule, line.kinds) is some(scene) and scene.dock == docks.key_at(state) {
+        line.is_for(stand) and pattern.state_after(line.kinds) is some(end) and end == state
+      }
+    }
+  }
+
   pattern
 }
 
@@ -224,6 +245,10 @@ pub fn Pattern.merged(self) -> Pattern {
     }
   }
 
+  claim every stand: Stand {
+    if @reaches_every_state(stand) { result.reaches_every_state(stand) }
+  }
+
   // Start with one group, and split groups whose states step differently until none does.
   var groups = List<Size>.filled(@steps.size, 0)
   loop {
@@ -231,6 +256,7 @@ pub fn Pattern.merged(self) -> Pattern {
     for state, row in @steps {
       invariant refined.size == state and (state > 0 or rows.size == 0)
       invariant are_grouped(@steps, groups, refined, rows.keys())
+      invariant every group in 0..rows.size { refined.has(group) }
 
       between_groups = row.map(step => Step { ..step, next: groups[step.next] })
       refined.push(rows.position_or_insert(between_groups, ()))
@@ -246,6 +272,16 @@ pub fn Pattern.merged(self) -> Pattern {
         }
       } by {
         groups_follow_line(self, merged, groups, line)
+      }
+
+      prove every stand: Stand {
+        if @reaches_every_state(stand) { merged.reaches_every_state(stand) }
+      } by {
+        prove every group in 0..merged.steps.size {
+          if @reaches_every_state(stand) { merged.reaches(stand, group) }
+        } by {
+          if groups.find(group) is some(state) { prove @reaches(stand, state) }
+        }
       }
 
       return merged

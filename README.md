@@ -74,22 +74,42 @@ window of 4, and 7 s with 5. Without `max_passes`, that last one took 22 s and 2
 
 ## What's proved, and what's only checked
 
-Proved, for every input on which the code finishes:
+The proofs cover every run that finishes. They rely on the claims of Stet's own libraries. Those
+about passes and boats are stated on a record of the day that numbers each party (src/day.stet), and
+not on the program's own counters.
 
-- A party boards whole, with all of its luggage, and each one either boards or stays in the line.
-- No boat holds more passengers or luggage than its limits.
-- Nobody is passed more often than a rule's own `max_passes`.
-- No line can make a party board with more passes than the worst case that the search finds. That
-  some line reaches that worst case is only tested.
-- Going by the rules' figures, the one that's chosen is within the operator's limits, and no other
-  that is leaves fewer empty seats. Carrying the figures from the search to that choice, and on to
-  the report, is only tested.
-- A stand is only accepted if each party fits some boat, and a party is only called too large if it
-  fits none.
+**Proved**
 
-Checked on every run: how often each state comes up is put back into every balance equation, in
-whole numbers, before it's used.
+- Under the recommended rule, nobody in any line is passed more often than the operator allows,
+  whether they've boarded or still wait. A pass is a party that came later and boarded sooner.
+- Each rule's worst case is exact: no line is worse, and some line is that bad. Nobody is passed
+  more often than a rule's own `max_passes`.
+- In any line, each party that has come is either waiting or on one boat, whole and with its
+  luggage. The boats come in turn, and none holds more passengers or luggage than its limits.
+- The party that boards is the one that the rule calls, and a boat only leaves when nobody in the
+  window may board. A party at the front that fits always boards next.
+- Empty seats per boat and each type's chance of being passed are exact averages over a *steady
+  state*: a frequency for each state of the dock that one more party leaves unchanged. Merging
+  states and reducing fractions change neither figure.
+- By those figures, the recommended rule is within both of the operator's limits, and no other that
+  is leaves fewer empty seats. Ties are broken as NOTES.md says.
+- Once the JSON is read, a stand is accepted exactly when it has a party and a boat, each party fits
+  some boat, no name repeats within a list and the shares fit in 63 bits. Any other is refused for a
+  kind of reason that's true of it, and isn't solved.
+- If a stand is solved and the exit code is 0, the last line printed names the recommended rule.
 
-Only tested: which party is called, the merging of states that behave alike, the figures that are
-worked out from the states, tie-breaking, reading the JSON and printing. The boarding and the
-figures are compared with cases done by hand, and with a separate plain model on generated stands.
+**Checked on every run:** the solver isn't proved. Its answer is put back into every balance
+equation, in whole numbers, and is only used if it meets them. It's proved that this check passes
+nothing else.
+
+**Only tested**
+
+- That a run finishes without a panic. That includes the solver finding an answer, and strict order
+  always being acceptable.
+- That there's only one steady state, so that it's the long run however the day began.
+- The other figures: gain, seats filled, leave full, spare bags and each boat's own empty seats.
+- That fractions are in lowest terms, and how they're rounded.
+- Reading the JSON, the wording of errors, the exit codes and the rest of the report.
+
+The boarding, the figures and the choice are also compared with cases done by hand, and with a
+separate plain model on generated stands.

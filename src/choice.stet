@@ -109,6 +109,7 @@ pub fn best(rules: [Figures], allowed: Allowance) -> Size? {
       prove every other in rules[..at] {
         if is_acceptable(other, allowed) { rule.empty_seats.is_at_most(other.empty_seats) }
       } by {
+        // The rival stands between the two.
         fraction.order_is_transitive(rule.empty_seats, rules[rival].empty_seats, other.empty_seats)
       }
 

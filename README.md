@@ -96,7 +96,8 @@ not on the program's own counters.
 - Once the JSON is read, a stand is accepted exactly when it has a party and a boat, each party fits
   some boat, no name repeats within a list and the shares fit in 63 bits. Any other is refused for a
   kind of reason that's true of it, and isn't solved.
-- If a stand is solved and the exit code is 0, the last line printed names the recommended rule.
+- If a stand is solved and the exit code is 0, the report is printed, and its closing recommendation
+  names the rule that was chosen.
 
 **Checked on every run:** the solver isn't proved. Its answer is put back into every balance
 equation, in whole numbers, and is only used if it meets them. It's proved that this check passes

@@ -1,5 +1,7 @@
 import random
 import ./fraction { Fraction }
+import ./pattern
+import ./samples { Sample }
 
 fn shares(chain: Chain) -> List<Text> {
   visits = chain.long_run_visits()
@@ -77,4 +79,14 @@ test "the visits agree with spreading a probability many times" (seed: u64) {
 
   visits = chain.long_run_visits().map(count => count.to_integer().to_float() else panic("small"))
   for state, count in visits { expect (count / visits.sum() - chances[state]).abs() < 1e-9 }
+}
+
+// Factoring the hubs' matrix takes time in the cube of their number. The bound allows for each
+// state of one round of the boats, on each round that a windowful of parties could take to board.
+test "a longer list of the same boats needs no larger matrix" (sample: Sample) {
+  set_time_limit(120s)
+  states = pattern.explore(sample.stand(), sample.rule()).steps.size
+  taxis = sample.stand(rounds: 30)
+  chain = pattern.explore(taxis, sample.rule()).merged().chain(taxis.parties.map(p => p.share))
+  expect chain.route().hubs.size <= states * (sample.window + 1)
 }

@@ -94,8 +94,7 @@ fn tally_long_run(stand: Stand, pattern: Pattern) -> Tally {
 
   // The chain settles into only one pattern, since a long run of one kind of party brings the dock
   // to the same state from any other.
-  next = pattern.steps.map(row => row.map(step => step.next))
-  chain = Chain { weights, next }
+  chain = pattern.chain(weights)
   visits = chain.long_run_visits()
 
   var all_visits = Integer.from_int(0)

@@ -1,5 +1,5 @@
 import ./model
-import ./samples { Sample, rule_of, stand_of }
+import ./samples { OneToFour, Sample, rule_of, stand_of }
 
 // Two seats, and as many solos as couples.
 fn small_stand() -> Stand { stand_of([(1, 0, 1), (2, 0, 1)], [(2, 0)]) }
@@ -57,6 +57,14 @@ test "every figure agrees with the model" (sample: Sample) {
   }
 
   for kind, chance in expected.chance_passed { expect is_close(actual.chance_passed[kind], chance) }
+}
+
+test "listing the same boats again changes no figure" (sample: Sample, rounds: OneToFour) {
+  set_time_limit(120s)
+  once = measure(sample.stand(), sample.rule())
+  by_boat = List.filled(rounds, once.empty_seats_by_boat).flat_map(round => round)
+  expect measure(sample.stand(rounds), sample.rule())
+    == Figures { ..once, empty_seats_by_boat: by_boat }
 }
 
 test "the seats that are filled match the people who arrive, exactly" (sample: Sample) {

@@ -2,6 +2,7 @@
 // rule, and where each type of party leads from there.
 part proofs/pattern
 
+import ./chain { Chain }
 import ./day { Day }
 import ./dock { Arrival, Departure, Dock, Events, Waiting, carries_on }
 import ./lines { Line, Scene, are_reached, can_be_passed, is_worst_case, scene_after }
@@ -289,4 +290,11 @@ pub fn Pattern.merged(self) -> Pattern {
 
     groups = refined
   }
+}
+
+// The chain in which each kind of party comes with a chance in proportion to its weight.
+pub fn Pattern.chain(self, weights: [Int]) -> Chain {
+  claim result.weights == weights and result.next == @steps.map(row => row.map(step => step.next))
+
+  Chain { weights, next: @steps.map(row => row.map(step => step.next)) }
 }

@@ -49,7 +49,8 @@ pub data Sample {
   pick: Pick,
 }
 
-pub fn Sample.stand(self) -> Stand {
+// Its boats are listed once for each round.
+pub fn Sample.stand(self, rounds: Size = 1) -> Stand {
   var parties: List<SampleParty> = [@parties.0]
   if @parties.1 is some(party) { parties.push(party) }
   if @parties.2 is some(party) { parties.push(party) }
@@ -60,7 +61,10 @@ pub fn Sample.stand(self) -> Stand {
   if @other_boat is some(boat) { boats.push((boat.seats, boat.bags)) }
   if @is_other_boat_first { boats.reverse() }
 
-  stand_of(parties.map(party => (Int(party.people), Int(party.bags), Int(party.share))), boats)
+  stand_of(
+    parties.map(party => (Int(party.people), Int(party.bags), Int(party.share))),
+    List.filled_by(rounds * boats.size, i => boats[i % boats.size]),
+  )
 }
 
 pub fn Sample.rule(self) -> Rule { rule_of(@window, @max_people, @max_passes, @pick) }

@@ -16,7 +16,11 @@ import ./modular { Factors, Prime }
 // Each step makes one of the same choices, with a chance in proportion to that choice's weight. It
 // leads from a state to `next[state][choice]`. Every state has to be reachable from state 0, and
 // some state from all of them.
-pub data Chain { weights: List<Int>, next: List<List<Size>> }
+pub data Chain {
+  weights: List<Int>,
+  next: List<List<Size>>,
+  suggested_hubs: List<Size> = [],  // These only affect how long it takes to solve.
+}
 
 // What this many visits to a state send to the target, given where each choice leads.
 spec fn Chain.flow(self, targets: [Size], visits: Int, target: Int) -> Int {
@@ -113,13 +117,31 @@ fn Chain.send(self, state: Size, amount: u32, edit inflow: [i128]) {
 // Each of the others comes after all of the others that lead to it.
 data Route { hubs: List<Size>, others: List<Size> }
 
-// In reverse postorder, only an edge that closes a cycle leads backward. Its target is a hub.
+// Takes the suggestion if it makes for fewer hubs.
 fn Chain.route(self) -> Route {
-  edges = graph.Graph.of(@next, (edges, targets) => for target in targets { edges.add(target) })
+  (plain, suggested) = (@route_through([]), @route_through(@suggested_hubs))
+  if suggested.hubs.size < plain.hubs.size { suggested } else { plain }
+}
 
-  // allow(slow-guard): the loop is over the one start.
-  order = edges.postorder([0]).reversed().map(state => Size(state))
-  var is_seen = List.filled(@next.size, false), is_hub = List.filled(@next.size, false)
+// Starts with these hubs, and adds more for the cycles that miss them. In reverse postorder, only
+// an edge that closes a cycle leads backward. Its target is a hub.
+fn Chain.route_through(self, hubs: [Size]) -> Route {
+  var is_hub = List.filled(@next.size, false)
+  for hub in hubs { is_hub[hub] = true }
+  var edges = graph.Graph.new()
+  for targets in @next {
+    for target in targets {
+      if not is_hub[target] { edges.add(target) }
+    }
+
+    edges.end_node()
+  }
+
+  states = List.filled_by(@next.size, state => Int(state))
+
+  // allow(slow-guard): it only goes through the states once.
+  order = edges.postorder(states).reversed().map(state => Size(state))
+  var is_seen = List.filled(@next.size, false)
   for state in order {
     is_seen[state] = true
     for target in @next[state] {

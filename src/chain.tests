@@ -81,6 +81,21 @@ test "the visits agree with spreading a probability many times" (seed: u64) {
   for state, count in visits { expect (count / visits.sum() - chances[state]).abs() < 1e-9 }
 }
 
+test "from any hubs, a route has each state once and leads back only to hubs" (seed: u64) {
+  var rng = random.new(seed)
+  size = 1 + rng.below(12)
+  chain = Chain {
+    weights: [1, 1],
+    next: List<List<Size>>.filled_by(size, at => [min(at + 1, size - 1), rng.below(size)]),
+  }
+
+  route = chain.route_through(List<Size>.filled_by(rng.below(4), _ => rng.below(size)))
+  expect (route.hubs + route.others).sorted() == List<Size>.filled_by(size, state => state)
+  for at, state in route.others {
+    expect chain.next[state].all(target => not route.others[..at + 1].has(target))
+  }
+}
+
 // Factoring the hubs' matrix takes time in the cube of their number. The bound allows for each
 // state of one round of the boats, on each round that a windowful of parties could take to board.
 test "a longer list of the same boats needs no larger matrix" (sample: Sample) {

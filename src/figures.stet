@@ -138,7 +138,8 @@ fn Tally.sum_of_departures(self, amount: fn(Departure) -> Int) -> Integer {
     for i, departure in outcome.departures {
       invariant sum.value() == before + times.value() * outcome.departures[..i].sum(amount)
 
-      sum = sum.add(times.mul_int(amount(departure)))
+      // A sum for one boat is mostly zeros, and even adding a zero copies the long number.
+      if amount(departure) != 0 { sum = sum.add(times.mul_int(amount(departure))) }
     }
   }
 

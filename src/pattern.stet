@@ -296,5 +296,18 @@ pub fn Pattern.merged(self) -> Pattern {
 pub fn Pattern.chain(self, weights: [Int]) -> Chain {
   claim result.weights == weights and result.next == @steps.map(row => row.map(step => step.next))
 
-  Chain { weights, next: @steps.map(row => row.map(step => step.next)) }
+  // The first boat leaves in every cycle, so the states that follow will do as hubs, however many
+  // boats there are.
+  var hubs = Set<Size>()
+  for row in @steps {
+    for step in row {
+      if @outcomes[step.outcome].departures.any(trip => trip.boat == 0) { hubs.add(step.next) }
+    }
+  }
+
+  Chain {
+    weights,
+    next: @steps.map(row => row.map(step => step.next)),
+    suggested_hubs: hubs.keys(),
+  }
 }

@@ -35,9 +35,9 @@ fn main() -> u8 {
     any Advice.new(_) returned made { made == given }
   }
 
-  // If it was accepted and the exit code is 0, that report is all that was printed.
+  // Unless it was asked for help, it only exits with 0 if that report is all that was printed.
   claim if result == 0 {
-    not stand.read returned _ or any report.write(_, _) returned text { io.printed() == text.bytes }
+    not cli.read returned _ or any report.write(_, _) returned text { io.printed() == text.bytes }
   }
 
   options = cli.read<Options>("water-taxis") catch e { return cli.report(e) }

@@ -154,4 +154,17 @@ fn first_repeat(names: [Name]) -> Text? {
   none
 }
 
-pub fn read(source: [u8]) -> Stand { Stand.new(json.decode_strict<Description>(source)) }
+pub fn read(source: [u8]) -> Stand {
+  // It's the description as it was read that's judged, and the verdict is passed on unchanged.
+  claim before Stand.new(judged) {
+    any json.decode_strict<Description>(_) returned description { description == judged }
+  }
+
+  claim after json.decode_strict(_) returned _ { Stand.new called }
+  claim succeeds == Stand.new returned _
+  claim if succeeds {
+    any Stand.new(_) returned accepted { accepted == result }
+  }
+
+  Stand.new(json.decode_strict<Description>(source))
+}

@@ -11,6 +11,16 @@
 - **In what order do different boats come?** They're taken to come in turn, in the order listed.
 - **Does one party say anything about the next?** It's taken not to: each is drawn from the mix
   afresh, so a coach that unloads ten couples at once isn't modeled.
+- **Should a stand that's too large to solve be refused?** None is, so a window of 20 can run until
+  memory is gone, with no warning. A limit on states would stop it early, but someone has to set it.
+- **Should a gain that's too small to print win?** Any gain does, so the report can recommend
+  passing people over because it "fills 0.0000 more seats per boat". The operator could give a least
+  gain.
+- **Should a chance that prints as the limit be refused?** Limits are compared with the exact
+  figures, so the report can say that "a 0.00% chance" is "over 0.00%". It could print more digits
+  there, or compare the rounded figure.
+- **Should names that only look alike count as the same?** They don't, so "strict order" with a
+  zero-width space in it can name a second rule. Invisible characters could be ignored or refused.
 
 ## Rules that must always hold
 
@@ -28,7 +38,6 @@
 - Of two parties that are as large, `"largest"` calls the earlier.
 - The worst case covers the first boats of the day too, and not just the long run.
 - A boat that nobody in view may board leaves empty, and counts toward the figures.
-- Limits are compared with the exact figures, so a chance that prints as the limit may be over it.
 - Decimals are rounded to the nearest, with a tie going to the even digit. A loss keeps its minus
   sign even if it rounds to zero.
 - The "Exactly" column is left out if any of its fractions has more than 24 characters.

@@ -66,11 +66,16 @@ Recommended: next. It fills 0.1091 more seats per boat than strict order.
 Strict order, where nobody steps ahead, is always included. *Gain* is the seats that a rule fills
 beyond it, *leave full* is the share of boats with no empty seat, and *spare bags* is unused room
 for luggage. The exit code is 1 if the description is rejected, 2 for a wrong command line or a file
-that can't be read, and 3 if output was lost.
+that can't be read, and 3 if the report couldn't be written. If its reader goes away, as with
+`| head`, it's 141.
 
 No size is refused, but time and memory grow steeply with the window. On a ten-seat boat, with
 `max_passes` at 2, five types of party took 2 s with a window of 7. Eight types took 0.4 s with a
-window of 4, and 7 s with 5. Without `max_passes`, that last one took 22 s and 290 MB.
+window of 4, and 7 s with 5. Without `max_passes`, that last one took 22 s and 290 MB. With a
+window of 20, five types had used 9 GB after 20 s, and hadn't finished.
+
+They also grow with the square of the number of boats listed: the airport example took 4 s and
+260 MB with 100. Boats that are all alike only need to be listed once.
 
 ## What's proved, and what's only checked
 
@@ -94,10 +99,10 @@ not on the program's own counters.
 - By those figures, the recommended rule is within both of the operator's limits, and no other that
   is leaves fewer empty seats. Ties are broken as NOTES.md says.
 - Once the JSON is read, a stand is accepted exactly when it has a party and a boat, each party fits
-  some boat, no name repeats within a list and the shares fit in 63 bits. Any other is refused for a
-  kind of reason that's true of it, and isn't solved.
-- If a stand is solved and the exit code is 0, the report is printed, and its closing recommendation
-  names the rule that was chosen.
+  some boat, no name repeats within a list, no rule is named "strict order" and the shares fit in
+  63 bits. Any other is refused for a kind of reason that's true of it, and isn't solved.
+- If the command line asks for a report and the exit code is 0, the stand was accepted, the report
+  is printed, and its closing recommendation names the rule that was chosen.
 
 **Checked on every run:** the solver isn't proved. Its answer is put back into every balance
 equation, in whole numbers, and is only used if it meets them. It's proved that this check passes
@@ -107,10 +112,11 @@ nothing else.
 
 - That a run finishes without a panic. That includes the solver finding an answer, and strict order
   always being acceptable.
+- That the built-in rule named "strict order" lets nobody step ahead.
 - That there's only one steady state, so that it's the long run however the day began.
 - The other figures: gain, seats filled, leave full, spare bags and each boat's own empty seats.
 - That fractions are in lowest terms, and how they're rounded.
-- Reading the JSON, the wording of errors, the exit codes and the rest of the report.
+- Reading the JSON, the wording of errors, the other exit codes and the rest of the report.
 
 The boarding, the figures and the choice are also compared with cases done by hand, and with a
 separate plain model on generated stands.

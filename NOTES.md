@@ -2,15 +2,6 @@
 
 ## Open questions about the spec
 
-- **What does "passed over more often than the operator allows" count?** It's taken as the most
-  times that any one party can be passed, in the worst line that could ever form. Each party that
-  steps ahead counts as one pass, even if two do so for the same boat. In case it means a chance,
-  the operator can limit that too.
-- **Does "too large for any boat" mean for every boat, or for some boat?** A party is rejected only
-  if no boat could carry it. One that fits just the larger boats waits for one of those.
-- **In what order do different boats come?** They're taken to come in turn, in the order listed.
-- **Does one party say anything about the next?** It's taken not to: each is drawn from the mix
-  afresh, so a coach that unloads ten couples at once isn't modeled.
 - **Should a stand that's too large to solve be refused?** None is, so a window of 20 can run until
   memory is gone, with no warning. A limit on states would stop it early, but someone has to set it.
 - **Should a gain that's too small to print win?** Any gain does, so the report can recommend
@@ -19,8 +10,6 @@
 - **Should a chance that prints as the limit be refused?** Limits are compared with the exact
   figures, so the report can say that "a 0.00% chance" is "over 0.00%". It could print more digits
   there, or compare the rounded figure.
-- **Should names that only look alike count as the same?** They don't, so "strict order" with a
-  zero-width space in it can name a second rule. Invisible characters could be ignored or refused.
 
 ## Rules that must always hold
 
@@ -33,6 +22,13 @@
 
 ## Other rules that a user would notice
 
+- The limit on passes is on the most times that any one party can be passed, in the worst line that
+  could ever form. Each party that steps ahead is one pass, even if two do so for the same boat.
+- A party is rejected only if no boat can carry it. One that fits just the larger boats waits for
+  one of those.
+- Boats come in turn, in the order listed.
+- Each party is drawn from the mix afresh, so a coach that unloads ten couples at once isn't
+  modeled.
 - Between rules that leave exactly as many seats empty, the one with the milder worst case wins,
   and then the one listed first. So a rule that gains nothing loses to strict order.
 - Of two parties that are as large, `"largest"` calls the earlier.
@@ -45,5 +41,6 @@
   over the limit, and the limit on passes is looked at before the one on chance.
 - Names can't repeat among the parties, the boats or the rules, whatever their case, and "strict
   order" is taken. They can't be blank or have control characters.
+- Names that only look alike are different names, such as two that differ by a zero-width space.
 - An unknown field in the input is an error, so that a misspelled limit isn't ignored.
 - A share is at least 1, and the shares have to add up to less than 2^63.

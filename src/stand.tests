@@ -49,6 +49,10 @@ test "empty lists, repeated names and shares that overflow are rejected" {
     == "the shares add up to more than 9223372036854775807"
 }
 
+test "a name that only looks like another is a different name" {
+  expect refusal(`"next"`, `"strict order\u200b"`) is none
+}
+
 test "a name may be in two lists, and the shares may add up to the largest Int" {
   expect refusal(`"taxi"`, `"couple"`) is none
   expect refusal(`"next"`, `"taxi"`) is none

@@ -2,7 +2,7 @@
 import ./choice
 import ./figures { Figures, measure }
 import ./lines { Line, is_worst_case, scene_after }
-import ./stand { Count, Rule, Stand }
+import ./stand { Count, Rule, Stand, strict_order }
 
 // Whether every line is served under this rule, and nobody in it, boarded or still waiting, sees
 // more parties step ahead than the operator allows.
@@ -26,7 +26,7 @@ pub type Advice {
   // Under the recommended rule, nobody can be passed more often than the operator allows.
   claim passes_nobody_too_often(@stand, @stand.rules[@recommended])
   // Each rule has its own figures, and a rule is only over the limit on passes if some line is.
-  claim every at, rule in @stand.rules { @figures[at] == measure(@stand, rule) }
+  claim every at, rule in @stand.rules { measure(@stand, rule) returns own and @figures[at] == own }
   claim every at, rule in @stand.rules {
     passes_nobody_too_often(@stand, rule)
       == @figures[at].most_passes.all(most => most <= @stand.allowed.passes)
@@ -35,10 +35,35 @@ pub type Advice {
   claim choice.is_best(@figures[@recommended], @figures, @stand.allowed)
   claim choice.wins_ties(@recommended, @figures, @stand.allowed)
 
-pub fn Advice.new(stand: Stand) -> Advice {
-  claim result.stand == stand
+pub data TooLarge { rule: Rule }
 
-  figures = stand.rules.map(rule => measure(stand, rule))
+pub fn TooLarge.message(self) -> Text {
+  remedy = if @rule == strict_order {
+    "fewer seats, fewer boats, fewer types of party or rounder shares"
+  } else {
+    "a smaller window, a lower max_passes or fewer types of party"
+  }
+
+  "the rule \"{@rule.name}\" is too large to solve: try {remedy}"
+}
+
+pub fn Advice.new(stand: Stand) -> Advice {
+  claim if succeeds { result.stand == stand }
+
+  // A stand is only refused for a rule that's too large, and it's the first such rule that's named.
+  claim if fails TooLarge(refusal) {
+    any at, rule in stand.rules {
+      rule == refusal.rule
+        and not measure(stand, rule) returns _
+        and every earlier in stand.rules[..at] { measure(stand, earlier) returns _ }
+    }
+  }
+
+  var figures = List<Figures>()
+  for rule in stand.rules {
+    figures.push(measure(stand, rule) catch _ { fail TooLarge { rule } })
+  }
+
   recommended = choice.best(figures, stand.allowed) else panic("strict order passes nobody")
   prove every at, rule in stand.rules {
     passes_nobody_too_often(stand, rule)

@@ -36,3 +36,12 @@ test "the model finds no better rule within the limits" (
     }
   }
 }
+
+test "a refusal suggests a smaller window, unless it's strict order that's too large" {
+  expect TooLarge { rule: rule_of(20) }.message()
+    == `the rule "rule" is too large to solve: try a smaller window, a lower max_passes or `
+      + "fewer types of party"
+  expect TooLarge { rule: strict_order }.message()
+    == `the rule "strict order" is too large to solve: try fewer seats, fewer boats, `
+      + "fewer types of party or rounder shares"
+}

@@ -1,7 +1,6 @@
 import random
 import ./fraction { Fraction }
-import ./pattern
-import ./samples { Sample }
+import ./samples { Sample, pattern_of }
 
 fn shares(chain: Chain) -> List<Text> {
   visits = chain.long_run_visits()
@@ -100,8 +99,8 @@ test "from any hubs, a route has each state once and leads back only to hubs" (s
 // state of one round of the boats, on each round that a windowful of parties could take to board.
 test "a longer list of the same boats needs no larger matrix" (sample: Sample) {
   set_time_limit(120s)
-  states = pattern.explore(sample.stand(), sample.rule()).steps.size
+  states = pattern_of(sample.stand(), sample.rule()).steps.size
   taxis = sample.stand(rounds: 30)
-  chain = pattern.explore(taxis, sample.rule()).merged().chain(taxis.parties.map(p => p.share))
+  chain = pattern_of(taxis, sample.rule()).merged().chain(taxis.parties.map(p => p.share))
   expect chain.route().hubs.size <= states * (sample.window + 1)
 }

@@ -1,5 +1,6 @@
 // What one rule does in the long run, when the line never empties.
 import big { Integer, Nat }
+import ./budget { Budget }
 import ./chain { Chain }
 import ./dock { Departure }
 import ./fraction { Fraction }
@@ -161,17 +162,21 @@ fn Tally.chance_passed(self, kind: Size) -> Fraction {
   Fraction(passed, @arrivals[kind])
 }
 
-pub fn measure(stand: Stand, rule: Rule) -> Figures {
-  claim lines.is_worst_case(stand, rule, result.most_passes)
-  claim result.chance_passed.size == stand.parties.size
-  claim any run: LongRun {
-    run.pattern.predicts(stand, rule)
-      and run.pattern.reaches_every_state(stand)
-      and run.is_steady(stand)
-      and result.are_averages(run)
+// Fails if that would take more than the limits allow. Otherwise they change nothing.
+pub fn measure(stand: Stand, rule: Rule, limits: Budget = Budget()) -> Figures {
+  claim if succeeds { lines.is_worst_case(stand, rule, result.most_passes) }
+  claim if succeeds { result.chance_passed.size == stand.parties.size }
+  claim if succeeds {
+    any run: LongRun {
+      run.pattern.predicts(stand, rule)
+        and run.pattern.reaches_every_state(stand)
+        and run.is_steady(stand)
+        and result.are_averages(run)
+    }
   }
 
-  found = pattern.explore(stand, rule).merged()
+  var budget = limits
+  found = pattern.explore(stand, rule, edit budget).merged()
   prove found.predicts(stand, rule) and found.reaches_every_state(stand)
   tally = tally_long_run(stand, found)
   spec run = tally.run

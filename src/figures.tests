@@ -80,3 +80,27 @@ test "the seats that are filled match the people who arrive, exactly" (sample: S
   expect people.numerator.mul(bags.denominator).mul_int(bags_in_mix)
     == bags.numerator.mul(people.denominator).mul_int(people_in_mix)
 }
+
+// From 1 to about a billion, so that it can run out at any stage.
+type Magnitude = Int where 0 <= it <= 120
+
+fn amount(magnitude: Magnitude) -> Int { ((4 + magnitude % 4) << (magnitude / 4)) / 4 }
+
+test "a budget that's too small gives no figures, and any other gives the same" (
+  sample: Sample,
+  steps: Magnitude,
+  bytes: Magnitude,
+) {
+  set_time_limit(120s)
+  expected = measure(sample.stand(), sample.rule())
+  limits = each(Budget(steps: amount(steps)), Budget(bytes: amount(bytes)))
+  figures = measure(sample.stand(), sample.rule(), limits) catch _ { return }
+  expect figures == expected
+}
+
+test "either limit is enough to refuse a rule" {
+  limits = each(Budget(steps: 1_000_000), Budget(bytes: 100_000))
+  taxis = stand_of([(1, 0, 1), (2, 0, 1)], [(3, 0)])
+  expect measure(taxis, rule_of(2), limits) succeeds
+  expect measure(taxis, rule_of(1000), limits) fails budget.Exhausted {}
+}

@@ -40,6 +40,11 @@ fn main() -> u8 {
     not cli.read returned _ or any report.write(_, _) returned text { io.printed() == text.bytes }
   }
 
+  // A stand that's too large gets no part of a report.
+  claim if Advice.new called and not Advice.new returned _ {
+    result == 1 and io.printed() == "".bytes
+  }
+
   options = cli.read<Options>("water-taxis") catch e { return cli.report(e) }
   taxi_stand = stand.read(io.reader_or_stdin(options.file.path()).read_all()) catch e {
     return match e {
@@ -49,7 +54,8 @@ fn main() -> u8 {
     }
   }
 
-  text = report.write(Advice(taxi_stand), options.exact)
+  solution = Advice(taxi_stand) catch e { return report_error(exit_rejected, e.message()) }
+  text = report.write(solution, options.exact)
   io.with_stdout(print => print(text)) catch e {
     return report_error(exit_output_lost, "the output is incomplete: {e}")
   }

@@ -121,6 +121,34 @@ test "a party that's too large is rejected, and nothing is reported" with scenar
   })
 }
 
+// test/too-large.sh has the stands that are refused.
+test "a huge window is solved if nobody could step ahead" with scenarios {
+  with_tool(() => {
+    couples = small
+      .replace(`{"name": "solo", "people": 1, "bags": 0, "share": 1},`, "")
+      .replace(`"seats": 2`, `"seats": 3`)
+      .replace(`"next", "window": 2`, `"far", "window": 1000000000`)
+    expect run_command("-", input: couples) == CommandResult {
+      stdout: """
+        Per boat
+        Rule          Empty seats  Exactly    Gain  Seats filled  Leave full  Spare bags
+        strict order       1.0000        1  0.0000        66.67%       0.00%      0.0000
+        far                1.0000        1  0.0000        66.67%       0.00%      0.0000
+
+        Chance of being passed over (and the most times it can happen to one party)
+        Rule          couple
+        strict order   never
+        far            never
+
+        Decimals are rounded from exact fractions, which --exact prints.
+
+        Recommended: strict order. No acceptable rule leaves fewer empty seats.
+
+        """,
+    }
+  })
+}
+
 test "a wrong description exits with 1, and a wrong command line with 2" with scenarios {
   with_tool(() => {
     expect run_command("-", input: small.replace(`"window": 2`, `"window": 0`)) == CommandResult {

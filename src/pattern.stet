@@ -2,6 +2,7 @@
 // rule, and where each type of party leads from there.
 part proofs/pattern
 
+import ./budget { Budget }
 import ./chain { Chain }
 import ./day { Day }
 import ./dock { Arrival, Departure, Dock, Events, Waiting, carries_on }
@@ -105,11 +106,14 @@ spec fn Search.is_complete(self, stand: Stand, rule: Rule) -> Bool {
 }
 
 // Follows every possible line, starting from an empty dock.
-fn search(stand: Stand, rule: Rule) -> Search {
+fn search(stand: Stand, rule: Rule, edit budget: Budget) -> Search {
   // No line leads out of the docks that were found, so no line has a worse case than was found.
-  claim result.is_complete(stand, rule)
-  claim every dock in result.docks { can_happen(stand, rule, dock) }
-  claim is_worst_case(stand, rule, result.most_passes)
+  claim if succeeds { result.is_complete(stand, rule) }
+  claim if succeeds {
+    every dock in result.docks { can_happen(stand, rule, dock) }
+  }
+
+  claim if succeeds { is_worst_case(stand, rule, result.most_passes) }
 
   var found = Search { docks: Set(), most_passes: List<Count>.filled(stand.parties.size, 0) }
   var done = 0
@@ -152,7 +156,9 @@ fn search(stand: Stand, rule: Rule) -> Search {
       // Those who wait will board with at least these passes, so this changes no worst case. But
       // with it, the bound doesn't depend on their ever boarding.
       raise_to_cover(edit found.most_passes, arrival.dock.line)
-      found.docks.add(arrival.dock)
+      budget.spend(steps: steps_to_follow(stand, found.docks.key_at(done), arrival.events))
+      bytes = bytes_to_keep(stand, arrival.dock)
+      if found.docks.add(arrival.dock) { budget.spend(bytes: bytes) }
     }
 
     done += 1
@@ -165,6 +171,17 @@ fn search(stand: Stand, rule: Rule) -> Search {
   }
 
   found
+}
+
+// Each move looks at the line and at each type of party. This pays for `explore` to follow it too.
+fn steps_to_follow(stand: Stand, dock: Dock, events: Events) -> i128 {
+  moves: i128 = events.boarded.size + events.departures.size + 1
+  500 + 8 * moves * (dock.line.size + stand.parties.size)
+}
+
+// This covers the dock's row of steps too, of which there are three copies at a time in `merged`.
+fn bytes_to_keep(stand: Stand, dock: Dock) -> i128 {
+  128 + 16 * dock.line.size + 3 * 16 * stand.parties.size
 }
 
 fn raise_to_cover(edit most_passes: [Count], parties: [Waiting]) {
@@ -180,11 +197,13 @@ fn raise_to_cover(edit most_passes: [Count], parties: [Waiting]) {
 }
 
 // State 0 is the empty dock.
-pub fn explore(stand: Stand, rule: Rule) -> Pattern {
-  claim is_worst_case(stand, rule, result.most_passes)
-  claim result.predicts(stand, rule) and result.reaches_every_state(stand)
+pub fn explore(stand: Stand, rule: Rule, edit budget: Budget) -> Pattern {
+  claim if succeeds { is_worst_case(stand, rule, result.most_passes) }
+  claim if succeeds {
+    result.predicts(stand, rule) and result.reaches_every_state(stand)
+  }
 
-  found = search(stand, rule)
+  found = search(stand, rule, edit budget)
   var steps = List<List<Step>>(), outcomes = Map<Outcome, ()>()
   for state in 0..found.docks.size {
     invariant steps.size == state and every earlier, row in steps {

@@ -1,11 +1,11 @@
 import random
 import ./model
-import ./samples { Sample, rule_of, stand_of }
+import ./samples { Sample, pattern_of, rule_of, stand_of }
 
 const solos_and_fours = [(1, 0, 1), (4, 0, 1)]
 
 test "in strict order, a state is just how full the boat is" {
-  pattern = explore(stand_of(solos_and_fours, [(5, 0)]), rule_of(1))
+  pattern = pattern_of(stand_of(solos_and_fours, [(5, 0)]), rule_of(1))
   expect pattern.steps.size == 5
   expect pattern.most_passes == [0, 0]
 }
@@ -14,16 +14,16 @@ test "the worst case is found, however unlikely it is" {
   taxis = stand_of([(1, 0, 1), (4, 0, 1_000_000)], [(5, 0)])
 
   // With two aboard, three solos step ahead of a four.
-  expect explore(taxis, rule_of(2)).most_passes == [0, 3]
+  expect pattern_of(taxis, rule_of(2)).most_passes == [0, 3]
 
   // A four that's second in line sees those three go, and then one more on the next boat.
-  expect explore(taxis, rule_of(3)).most_passes == [0, 4]
+  expect pattern_of(taxis, rule_of(3)).most_passes == [0, 4]
 }
 
 test "the worst case is a rule's own limit, or less if that can't be reached" {
   taxis = stand_of(solos_and_fours, [(5, 0)])
-  expect explore(taxis, rule_of(2, max_passes: 2)).most_passes == [0, 2]
-  expect explore(taxis, rule_of(2, max_passes: 9)).most_passes == [0, 3]
+  expect pattern_of(taxis, rule_of(2, max_passes: 2)).most_passes == [0, 2]
+  expect pattern_of(taxis, rule_of(2, max_passes: 9)).most_passes == [0, 3]
 }
 
 test "following the steps gives the model's boats and passes" (sample: Sample, seed: u64) {
@@ -31,7 +31,7 @@ test "following the steps gives the model's boats and passes" (sample: Sample, s
   var rng = random.new(seed)
   arrivals = List.filled_by(100, _ => Int(rng.below(taxis.parties.size)))
   expected = model.play(taxis, sample.rule(), arrivals)
-  pattern = explore(taxis, sample.rule())
+  pattern = pattern_of(taxis, sample.rule())
 
   var state = 0, empty_seats = List<(Int, Int)>()
   for kind in arrivals {
@@ -48,13 +48,13 @@ test "following the steps gives the model's boats and passes" (sample: Sample, s
 }
 
 test "luggage that never matters makes no states after merging" {
-  pattern = explore(stand_of([(1, 0, 1), (1, 1, 1)], [(4, 99)]), rule_of(1))
+  pattern = pattern_of(stand_of([(1, 0, 1), (1, 1, 1)], [(4, 99)]), rule_of(1))
   expect pattern.steps.size == 10
   expect pattern.merged().steps.size == 4
 }
 
 test "merging changes no outcome" (sample: Sample, seed: u64) {
-  full = explore(sample.stand(), sample.rule())
+  full = pattern_of(sample.stand(), sample.rule())
   merged = full.merged()
   var rng = random.new(seed), state = 0, group = 0
   for _ in 0..200 {
@@ -67,7 +67,7 @@ test "merging changes no outcome" (sample: Sample, seed: u64) {
 
 // The solver needs this, since otherwise the long run would depend on how the day began.
 test "some state can be reached from every other" (sample: Sample) {
-  steps = explore(sample.stand(), sample.rule()).merged().steps
+  steps = pattern_of(sample.stand(), sample.rule()).merged().steps
 
   // A run of the first kind of party ends in a cycle. Every state has to lead into that same one.
   var landmark = 0

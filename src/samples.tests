@@ -1,4 +1,6 @@
 // Small stands for the other tests, written by hand or generated.
+import ./budget { Budget }
+import ./pattern { Pattern }
 import ./stand { Allowance, Boat, Description, Party, Pick, Rule, Stand }
 
 // Parties are (people, bags, share), and boats are (seats, bags).
@@ -79,4 +81,9 @@ pub fn with_rules(taxis: Stand, rules: [Rule], allowed: Allowance) -> Stand {
   }) catch _ {
     panic("the sample isn't a valid stand")
   }
+}
+
+pub fn pattern_of(taxis: Stand, rule: Rule) -> Pattern {
+  var budget = Budget()
+  pattern.explore(taxis, rule, edit budget)
 }

@@ -1,0 +1,31 @@
+// The most that solving one rule may take.
+//
+// Each stage works out its cost from the sizes of what it handles, and never looks at the clock or
+// the memory, so a stand is refused on every machine or on none. The costs were fitted so that a
+// step is about a nanosecond. After changing a stage, run slow/sizes.sh to see that they still fit.
+import ./stand { Count }
+
+const max_steps = 50_000_000_000
+const max_bytes = 1_600_000_000
+
+// What's left to spend.
+pub type Budget { pub readonly steps: Count, pub readonly bytes: Count }
+
+pub data Exhausted {}
+
+pub fn Budget.new(steps: Count = max_steps, bytes: Count = max_bytes) -> Budget {
+  Budget { steps, bytes }
+}
+
+// Pays for work, and for memory that's kept. Amounts are wide, since they're products of sizes.
+pub fn Budget.spend(edit self, steps: i128 = 0, bytes: i128 = 0) {
+  require steps >= 0, bytes >= 0
+  claim succeeds == (steps <= old @steps and bytes <= old @bytes)
+  claim if succeeds {
+    @steps == old @steps - steps and @bytes == old @bytes - bytes
+  }
+
+  if steps > @steps or bytes > @bytes { fail Exhausted {} }
+  @steps -= Int(steps)
+  @bytes -= Int(bytes)
+}

@@ -29,3 +29,15 @@ pub fn Budget.spend(edit self, steps: i128 = 0, bytes: i128 = 0) {
   @steps -= Int(steps)
   @bytes -= Int(bytes)
 }
+
+// Fails unless there's room for memory that's only needed for a while.
+pub fn Budget.check_room(self, bytes: i128) {
+  claim succeeds == (bytes <= @bytes)
+
+  if bytes > @bytes { fail Exhausted {} }
+}
+
+// Finding an entry takes longer in a table that's too large for the processor's cache.
+pub fn steps_to_find(entries: Size) -> i128 {
+  if entries < 50_000 { 20 } else { 90 }
+}

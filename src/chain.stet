@@ -10,6 +10,7 @@
 // None of that has to be trusted, since the answer is put back into every equation.
 import big { Nat }
 import graph
+import ./budget { Budget, steps_to_find }
 import ./expansion { Expansion }
 import ./modular { Factors, Prime }
 
@@ -45,11 +46,15 @@ pub spec fn Chain.is_steady(self, visits: [Nat]) -> Bool {
 }
 
 // Returns a whole number for each state, in proportion to its share of all visits.
-pub fn Chain.long_run_visits(self) -> List<Nat> {
-  claim @is_steady(result)
+pub fn Chain.long_run_visits(self, edit budget: Budget) -> List<Nat> {
+  claim if succeeds { @is_steady(result) }
 
   route = @route()
-  solver = @solver(route)
+  hubs: i128 = route.hubs.size
+
+  // Factoring is paid for first, so that a matrix that's too large is never made.
+  budget.spend(steps: hubs * hubs * hubs / 2, bytes: 4 * hubs * hubs)
+  solver = @solver(route, edit budget)
   var expansion = Expansion(solver.prime, route.hubs.size)
 
   // The balance equations only fix the proportions, and any one of them follows from the rest. So
@@ -57,6 +62,12 @@ pub fn Chain.long_run_visits(self) -> List<Nat> {
   var unmet = List<i128>.filled(@next.size, 0), digit_count = 0, next_guess = 1
   unmet[route.hubs[0]] = 1
   loop {
+    // A digit takes three passes and the matrix, and makes the expansion and each guess longer.
+    budget.spend(
+      steps: 3 * @steps_to_send(@next.size) + 2 * hubs * hubs + digit_count * (3 * hubs + 40),
+      bytes: 8 * hubs,
+    )
+
     digits = solver.solve(self, route, unmet)
     @carry(route, digits, solver.prime, edit unmet)
     expansion.push(route.hubs.map(hub => digits[hub]))
@@ -65,9 +76,14 @@ pub fn Chain.long_run_visits(self) -> List<Nat> {
 
     next_guess += 1 + digit_count / 4
     at_hubs = expansion.guess_numerators() else continue
-    visits = @spread_exactly(route, at_hubs)
+    visits = @spread_exactly(route, at_hubs, edit budget)
     if @is_balanced(visits) { return visits }
   }
+}
+
+// What it costs to send a digit from each of so many states.
+fn Chain.steps_to_send(self, states: Size) -> i128 {
+  states * (steps_to_find(@next.size) + 4 * @weights.size)
 }
 
 // Whether one more step leaves these proportions as they are.
@@ -156,7 +172,7 @@ fn Chain.route_through(self, hubs: [Size]) -> Route {
 }
 
 // Returns every state's visits, given the hubs'. They're all scaled up to stay whole numbers.
-fn Chain.spread_exactly(self, route: Route, at_hubs: [Nat]) -> List<Nat> {
+fn Chain.spread_exactly(self, route: Route, at_hubs: [Nat], edit budget: Budget) -> List<Nat> {
   // Each step away from the hubs divides by the total once.
   var depths = List<Size>.filled(@next.size, 0), longest: Size = 0
   for state in route.others {
@@ -165,6 +181,13 @@ fn Chain.spread_exactly(self, route: Route, at_hubs: [Nat]) -> List<Nat> {
   }
 
   total = natural(@weights.sum())
+
+  // This pays for `is_balanced` too, which makes a second list of such numbers.
+  hub_words = at_hubs.map(count => count.limbs.size).max() else panic("there's a hub")
+  words: i128 = hub_words + longest * total.bit_length() / 64 + 1
+  budget.check_room(2 * @next.size * 8 * words)
+  budget.spend(steps: 8 * @next.size * @weights.size * (words + 10))
+
   scale = total.pow(longest)
   scaled = at_hubs.map(count => count.mul(scale))
   var visits = List.filled(@next.size, Nat.zero())
@@ -210,11 +233,11 @@ data Solver { prime: Prime, hub_equations: Factors }
 // A prime only fails if it divides the total or the determinant, which about one in a billion do.
 const primes_to_try = 100
 
-fn Chain.solver(self, route: Route) -> Solver {
+fn Chain.solver(self, route: Route, edit budget: Budget) -> Solver {
   var prime = modular.prime_below(1 << 31)
   for _ in 0..primes_to_try {
     if @weights.sum() % prime != 0
-        and modular.factor(@hub_matrix(route, prime), prime) is some(hub_equations) {
+        and modular.factor(@hub_matrix(route, prime, edit budget), prime) is some(hub_equations) {
       return Solver { prime, hub_equations }
     }
 
@@ -225,12 +248,13 @@ fn Chain.solver(self, route: Route) -> Solver {
 }
 
 // A column is what one visit to its hub adds to each hub's equation, which is outflow less inflow.
-fn Chain.hub_matrix(self, route: Route, prime: Prime) -> List<List<u32>> {
+fn Chain.hub_matrix(self, route: Route, prime: Prime, edit budget: Budget) -> List<List<u32>> {
   size = route.hubs.size
   var rows = List.filled(size, List<u32>.filled(size, 1))
   for column in 0..size {
     var inflow = List<i128>.filled(@next.size, 0)
-    _ = @spread(route, List.filled_by(size, i => u32(Int(i == column))), prime, edit inflow)
+    visits = @spread(route, List.filled_by(size, i => u32(Int(i == column))), prime, edit inflow)
+    budget.spend(steps: 5 * @next.size + @steps_to_send(visits.count(count => count > 0)))
     inflow[route.hubs[column]] -= @weights.sum()
     for row in 1..size {
       rows[row][column] = modular.reduce(-inflow[route.hubs[row]], prime)

@@ -2,8 +2,13 @@ import random
 import ./fraction { Fraction }
 import ./samples { Sample, pattern_of }
 
+fn visits_of(chain: Chain) -> List<Nat> {
+  var budget = Budget()
+  chain.long_run_visits(edit budget)
+}
+
 fn shares(chain: Chain) -> List<Text> {
-  visits = chain.long_run_visits()
+  visits = visits_of(chain)
   var total = Nat.zero()
   for count in visits { total = total.add(count) }
   visits.map(count => Fraction(count.to_integer(), total.to_integer()).exact())
@@ -76,7 +81,7 @@ test "the visits agree with spreading a probability many times" (seed: u64) {
     chances = after
   }
 
-  visits = chain.long_run_visits().map(count => count.to_integer().to_float() else panic("small"))
+  visits = visits_of(chain).map(count => count.to_integer().to_float() else panic("small"))
   for state, count in visits { expect (count / visits.sum() - chances[state]).abs() < 1e-9 }
 }
 
@@ -101,6 +106,18 @@ test "a longer list of the same boats needs no larger matrix" (sample: Sample) {
   set_time_limit(120s)
   states = pattern_of(sample.stand(), sample.rule()).steps.size
   taxis = sample.stand(rounds: 30)
-  chain = pattern_of(taxis, sample.rule()).merged().chain(taxis.parties.map(p => p.share))
+  chain = samples.merged(pattern_of(taxis, sample.rule())).chain(taxis.parties.map(p => p.share))
   expect chain.route().hubs.size <= states * (sample.window + 1)
+}
+
+test "a large matrix, many digits and long numbers are each refused" {
+  most = Int.max_value()
+  ring = List<List<Size>>.filled_by(300, state => [(state + 1) % 300])
+  (chain, limits) = each(
+    (ladder(300, 1, 1), Budget(steps: 5_000_000)),
+    (ladder(30, 1, most - 1), Budget(steps: 500_000)),
+    (Chain { weights: [most], next: ring }, Budget(bytes: 1_000_000)),
+  )
+  var budget = copy limits
+  expect chain.long_run_visits(edit budget) fails _
 }

@@ -161,11 +161,14 @@ fn Dock.is_preferred(
   at: Size,
   chosen: Size?,
 ) -> Bool {
-  if not @may_board(stand, rule, party, at) { return false }
-  rival = chosen else return true
+  if chosen is some(rival) {
+    // Nobody steps ahead of a party that's at the front and fits.
+    if rival == 0 or rule.pick is :first { return false }
+    if party.people <= stand.parties[@line[rival].kind].people { return false }
+  }
 
-  // Nobody steps ahead of a party that's at the front and fits.
-  rival > 0 and rule.pick is :largest and party.people > stand.parties[@line[rival].kind].people
+  // This comes last since it goes through the line, and the budget allows for that once a move.
+  @may_board(stand, rule, party, at)
 }
 
 fn Dock.next_move(self, stand: Stand, rule: Rule) -> Move {

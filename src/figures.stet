@@ -79,8 +79,28 @@ spec fn Tally.is_true(self) -> Bool {
     and every kind, count in @arrivals { count.value() == @run.arrivals(kind) }
 }
 
-fn tally_long_run(stand: Stand, pattern: Pattern) -> Tally {
-  claim result.run.pattern == pattern and result.run.is_steady(stand) and result.is_true()
+// Pays for all that follows from the visits, from the tally to the report.
+fn pay_for_figures(stand: Stand, pattern: Pattern, visits: [Nat], edit budget: Budget) {
+  words: i128 = 2 + (visits.map(count => count.limbs.size).max() else panic("there's a state"))
+  (states, outcomes) = (i128(visits.size), i128(pattern.outcomes.size))
+  (kinds, boats) = (i128(stand.parties.size), i128(stand.boats.size))
+  departures = pattern.outcomes.sum(outcome => i128(outcome.departures.size))
+  figures = kinds + boats + 10
+
+  long_sums = (states + outcomes) * kinds + 7 * departures
+  budget.spend(steps: 3 * long_sums * (words + 10), bytes: 8 * (states + outcomes) * words)
+
+  // Each figure goes through every departure, and is then reduced and written out.
+  budget.spend(
+    steps: figures * (2 * (outcomes + departures) + 5 * words * words),
+    bytes: figures * 128 * words,
+  )
+}
+
+fn tally_long_run(stand: Stand, pattern: Pattern, edit budget: Budget) -> Tally {
+  claim if succeeds {
+    result.run.pattern == pattern and result.run.is_steady(stand) and result.is_true()
+  }
 
   // Smaller weights make for shorter numbers, and the same chances.
   var common = 0
@@ -96,7 +116,8 @@ fn tally_long_run(stand: Stand, pattern: Pattern) -> Tally {
   // The chain settles into only one pattern, since a long run of one kind of party brings the dock
   // to the same state from any other.
   chain = pattern.chain(weights)
-  visits = chain.long_run_visits()
+  visits = chain.long_run_visits(edit budget)
+  pay_for_figures(stand, pattern, visits, edit budget)
 
   var all_visits = Integer.from_int(0)
   var outcomes = pattern.outcomes.map(outcome => (outcome, Integer.from_int(0)))
@@ -176,9 +197,9 @@ pub fn measure(stand: Stand, rule: Rule, limits: Budget = Budget()) -> Figures {
   }
 
   var budget = limits
-  found = pattern.explore(stand, rule, edit budget).merged()
+  found = pattern.explore(stand, rule, edit budget).merged(edit budget)
   prove found.predicts(stand, rule) and found.reaches_every_state(stand)
-  tally = tally_long_run(stand, found)
+  tally = tally_long_run(stand, found, edit budget)
   spec run = tally.run
   boats = tally.sum_of_departures(_ => 1)
   seats = tally.sum_of_departures(departure => stand.boats[departure.boat].seats)

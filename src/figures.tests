@@ -1,3 +1,4 @@
+import tasks
 import ./model
 import ./samples { OneToFour, Sample, rule_of, stand_of }
 
@@ -103,4 +104,37 @@ test "either limit is enough to refuse a rule" {
   taxis = stand_of([(1, 0, 1), (2, 0, 1)], [(3, 0)])
   expect measure(taxis, rule_of(2), limits) succeeds
   expect measure(taxis, rule_of(1000), limits) fails budget.Exhausted {}
+}
+
+// There are only a few states, but each boat's own figure goes through all of the departures.
+test "a long list of boats that nobody fits is refused" {
+  taxis = stand_of([(2, 0, 1)], [(2, 0)] + List.filled(1_000, (1, 0)))
+  expect measure(taxis, rule_of(1), Budget(steps: 1_000_000)) fails budget.Exhausted {}
+}
+
+type Number = window | seats | seats_and_bags | shares | boats | types
+
+test "whichever number is huge, a rule is solved or refused within its memory" (
+  sample: Sample,
+  number: Number,
+  magnitude: Magnitude,
+) {
+  set_time_limit(120s)
+  (small, size) = (sample.stand(), amount(magnitude))
+  var parties = small.parties.map(party => (Int(party.people), Int(party.bags), Int(party.share)))
+  var boats = small.boats.map(boat => (Int(boat.seats), Int(boat.bags))), rule = sample.rule()
+  match number {
+    :window => rule.window = size
+    :seats => boats = boats.map(((seats, bags)) => (seats * size, bags))
+    :seats_and_bags => boats = boats.map(((seats, bags)) => (seats * size, bags * size))
+    :shares => parties[0].2 = size * size
+    :boats => boats = List.filled(1 + magnitude, boats).flat_map(round => round)
+    :types => parties = List.filled(1 + magnitude, parties).flat_map(round => round)
+  }
+
+  taxis = stand_of(parties, boats)
+  limits = Budget(steps: 20_000_000, bytes: 2_000_000)
+  expect tasks.isolated(limits: tasks.Limits { memory: 2_500_000 }, () => {
+    _ = measure(taxis, rule, limits) catch _ {}
+  }) succeeds
 }

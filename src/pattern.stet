@@ -2,7 +2,7 @@
 // rule, and where each type of party leads from there.
 part proofs/pattern
 
-import ./budget { Budget }
+import ./budget { Budget, steps_to_find }
 import ./chain { Chain }
 import ./day { Day }
 import ./dock { Arrival, Departure, Dock, Events, Waiting, carries_on }
@@ -184,6 +184,11 @@ fn bytes_to_keep(stand: Stand, dock: Dock) -> i128 {
   128 + 16 * dock.line.size + 3 * 16 * stand.parties.size
 }
 
+// There are up to three copies of an outcome too.
+fn bytes_to_record(events: Events) -> i128 {
+  3 * (64 + 8 * events.boarded.size + 16 * events.departures.size)
+}
+
 fn raise_to_cover(edit most_passes: [Count], parties: [Waiting]) {
   claim every kind in 0..most_passes.size { most_passes[kind] >= (old most_passes)[kind] }
   claim are_within(parties, most_passes)
@@ -213,6 +218,7 @@ pub fn explore(stand: Stand, rule: Rule, edit budget: Budget) -> Pattern {
 
     dock = found.docks.key_at(state)
     var row = List<Step>()
+    row.reserve(stand.parties.size)  // The budget allows for no spare room.
     for kind in 0..stand.parties.size {
       invariant every earlier, done in steps {
         is_row_for(stand, rule, found.docks, outcomes.keys(), found.docks.key_at(earlier), done)
@@ -222,10 +228,13 @@ pub fn explore(stand: Stand, rule: Rule, edit budget: Budget) -> Pattern {
         and is_row_for(stand, rule, found.docks, outcomes.keys(), dock, row)
 
       arrival = dock.after(stand, rule, kind)
+      known = outcomes.size
       row.push(Step {
         next: found.docks.position(arrival.dock) else panic("the search found every dock"),
         outcome: outcomes.position_or_insert(outcome_of(arrival.events), ()),
       })
+
+      if outcomes.size > known { budget.spend(bytes: bytes_to_record(arrival.events)) }
     }
 
     steps.push(row)
@@ -257,16 +266,21 @@ pub fn explore(stand: Stand, rule: Rule, edit budget: Budget) -> Pattern {
 
 // Merges the states that give the same outcomes for every line that may follow. That's most of them
 // under a rule with no limit on passes, where it only matters whether a party was passed at all.
-pub fn Pattern.merged(self) -> Pattern {
-  claim result.most_passes == @most_passes and result.outcomes == @outcomes
+pub fn Pattern.merged(self, edit budget: Budget) -> Pattern {
+  claim if succeeds {
+    result.most_passes == @most_passes and result.outcomes == @outcomes
+  }
+
   claim every line: Line {
     every kind: Size {
-      if @outcome_after(line, kind) is some(outcome) { result.outcome_after(line, kind) == outcome }
+      if succeeds and @outcome_after(line, kind) is some(outcome) {
+        result.outcome_after(line, kind) == outcome
+      }
     }
   }
 
   claim every stand: Stand {
-    if @reaches_every_state(stand) { result.reaches_every_state(stand) }
+    if succeeds and @reaches_every_state(stand) { result.reaches_every_state(stand) }
   }
 
   // Start with one group, and split groups whose states step differently until none does.
@@ -281,6 +295,8 @@ pub fn Pattern.merged(self) -> Pattern {
       between_groups = row.map(step => Step { ..step, next: groups[step.next] })
       refined.push(rows.position_or_insert(between_groups, ()))
     }
+
+    budget.spend(steps: @steps.sum(row => 2 * steps_to_find(rows.size) + 5 * row.size))
 
     // Groups are numbered in the order of their first states, so if none split, none was
     // renumbered.

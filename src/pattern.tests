@@ -50,12 +50,12 @@ test "following the steps gives the model's boats and passes" (sample: Sample, s
 test "luggage that never matters makes no states after merging" {
   pattern = pattern_of(stand_of([(1, 0, 1), (1, 1, 1)], [(4, 99)]), rule_of(1))
   expect pattern.steps.size == 10
-  expect pattern.merged().steps.size == 4
+  expect samples.merged(pattern).steps.size == 4
 }
 
 test "merging changes no outcome" (sample: Sample, seed: u64) {
   full = pattern_of(sample.stand(), sample.rule())
-  merged = full.merged()
+  merged = samples.merged(full)
   var rng = random.new(seed), state = 0, group = 0
   for _ in 0..200 {
     kind = rng.below(full.steps[0].size)
@@ -67,7 +67,7 @@ test "merging changes no outcome" (sample: Sample, seed: u64) {
 
 // The solver needs this, since otherwise the long run would depend on how the day began.
 test "some state can be reached from every other" (sample: Sample) {
-  steps = pattern_of(sample.stand(), sample.rule()).merged().steps
+  steps = samples.merged(pattern_of(sample.stand(), sample.rule())).steps
 
   // A run of the first kind of party ends in a cycle. Every state has to lead into that same one.
   var landmark = 0
@@ -77,4 +77,11 @@ test "some state can be reached from every other" (sample: Sample) {
     while state != landmark and seen.add(state) { state = steps[state][0].next }
     expect state == landmark
   }
+}
+
+// Each round only tells apart the two fullest loads that were still in one group.
+test "merging pays for each of its rounds" {
+  full = pattern_of(stand_of([(1, 0, 1), (2, 0, 1)], [(200, 0)]), rule_of(1))
+  var budget = Budget(steps: 100_000)
+  expect full.merged(edit budget) fails _
 }

@@ -83,6 +83,11 @@ pub fn with_rules(taxis: Stand, rules: [Rule], allowed: Allowance) -> Stand {
   }
 }
 
+pub fn merged(full: Pattern) -> Pattern {
+  var budget = Budget()
+  full.merged(edit budget)
+}
+
 pub fn pattern_of(taxis: Stand, rule: Rule) -> Pattern {
   var budget = Budget()
   pattern.explore(taxis, rule, edit budget)

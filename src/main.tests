@@ -64,6 +64,39 @@ test "a rule that goes over either limit isn't recommended" with scenarios {
   })
 }
 
+// The small example, with one solo to this many couples.
+fn with_couples(share: Int) -> Text {
+  small.replace(
+    `"people": 2, "bags": 0, "share": 1`,
+    `"people": 2, "bags": 0, "share": ` + "{share}",
+  )
+}
+
+const rare_solos_tables = """
+  Per boat
+  Rule          Empty seats        Exactly    Gain  Seats filled  Leave full  Spare bags
+  strict order       0.0050      199/40199  0.0000        99.75%      99.50%      0.0000
+  next               0.0049  39601/8079401  0.0000        99.75%      99.51%      0.0000
+
+  Chance of being passed over (and the most times it can happen to one party)
+  Rule           solo     couple
+  strict order  never      never
+  next          never  0.00% (1)
+
+  Decimals are rounded from exact fractions, which --exact prints.
+
+
+  """
+
+test "a gain that's too small to print still wins, and isn't called nothing" with scenarios {
+  with_tool(() => {
+    expect run_command("-", input: with_couples(199)) == CommandResult {
+      stdout: rare_solos_tables
+        + "Recommended: next. It fills less than 0.0001 more seats per boat than strict order.\n",
+    }
+  })
+}
+
 test "with no rules to compare, strict order is still measured" with scenarios {
   with_tool(() => {
     expect report_after(`{"name": "next", "window": 2}`, "").last()

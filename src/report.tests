@@ -1,4 +1,5 @@
-import ./samples { Sample, rule_of, stand_of, with_rules }
+import big { Integer }
+import ./samples { OneToFour, Sample, rule_of, stand_of, with_rules }
 import ./stand { Allowance, Rule }
 
 fn advice_on(taxis: Stand, rules: [Rule], passes: Int) -> Advice {
@@ -80,4 +81,46 @@ test "the exact column is left out once any one of its fractions is over 24 char
   }
 
   expect widest_seen.has(24) and widest_seen.has(25)
+}
+
+// Reads the number that comes between these words, and returns it with how many places it has.
+fn number_between(sentence: Str, before: Str, after: Str) -> (Fraction, Size) {
+  (_, some(rest)) = sentence.cut_text(before) else panic("the sentence has those words")
+  (whole, some(places)) = rest.cut_text(after).0.cut('.') else panic("the number has a point")
+  digits = Integer.parse_decimal("{whole}{places}") else panic("it's a number")
+  (Fraction(digits, Integer.from_int(10).pow(places.size)), places.size)
+}
+
+// Whether a number that's printed to so many places is within half of its last place.
+fn is_nearest(printed: Fraction, places: Size, exact: Fraction) -> Bool {
+  half = Fraction(Integer.from_int(1), Integer.from_int(10).pow(places).mul_int(2))
+  not half.is_less_than(printed.minus(exact)) and not half.is_less_than(exact.minus(printed))
+}
+
+type Seats = Int where 2 <= it <= 5
+type Power = Int where 0 <= it <= 18
+
+// Solos and couples, of which either may be far rarer.
+data Lopsided { seats: Seats, solos: OneToFour, couples: (OneToFour, Power), is_swapped: Bool }
+
+fn Lopsided.stand(self) -> Stand {
+  var shares = [Int(@solos), @couples.0 * 3.pow(@couples.1)]
+  if @is_swapped { shares.reverse() }
+  stand_of([(1, 0, shares[0]), (2, 0, shares[1])], [(@seats, 0)])
+}
+
+test "the gain that a recommendation gives is true, and is more than nothing" (mix: Lopsided) {
+  advice = advice_on(mix.stand(), [rule_of(2)], passes: 1)
+  gain = advice.figures[0].empty_seats.minus(advice.figures[advice.recommended].empty_seats)
+  sentence = recommendation(advice)
+  if advice.recommended == 0 { return }
+
+  expect fraction.of(0).is_less_than(gain)
+  if sentence.contains("It fills less than 0.0001 more") {
+    expect is_nearest(fraction.of(0), 4, gain)
+  } else {
+    (printed, places) = number_between(sentence, "It fills ", " more")
+    expect fraction.of(0).is_less_than(printed)
+    expect places == 4 and is_nearest(printed, places, gain)
+  }
 }

@@ -4,9 +4,6 @@
 
 - **Should a stand that's too large to solve be refused?** None is, so a window of 20 can run until
   memory is gone, with no warning. A limit on states would stop it early, but someone has to set it.
-- **Should a gain that's too small to print win?** Any gain does, so the report can recommend
-  passing people over because it "fills 0.0000 more seats per boat". The operator could give a least
-  gain.
 - **Should a chance that prints as the limit be refused?** Limits are compared with the exact
   figures, so the report can say that "a 0.00% chance" is "over 0.00%". It could print more digits
   there, or compare the rounded figure.
@@ -31,6 +28,8 @@
   modeled.
 - Between rules that leave exactly as many seats empty, the one with the milder worst case wins,
   and then the one listed first. So a rule that gains nothing loses to strict order.
+- Any gain wins, however small. If it would print as 0.0000, the recommendation says "less than
+  0.0001".
 - Of two parties that are as large, `"largest"` calls the earlier.
 - The worst case covers the first boats of the day too, and not just the long run.
 - A boat that nobody in view may board leaves empty, and counts toward the figures.

@@ -125,7 +125,8 @@ fn recommendation(advice: Advice) -> Text {
   if advice.recommended == 0 {
     text.add("No acceptable rule leaves fewer empty seats.\n")
   } else {
-    gain = seats_gained(advice.figures, advice.recommended).decimal()
+    rounded = seats_gained(advice.figures, advice.recommended).decimal()
+    gain = if rounded == "0.0000" { "less than 0.0001" } else { rounded }
     text.add("It fills {gain} more seats per boat than strict order.\n")
   }
 

@@ -97,6 +97,23 @@ test "a gain that's too small to print still wins, and isn't called nothing" wit
   })
 }
 
+test "a chance that's just over the limit gets the places to show it" with scenarios {
+  (couples, limit, chance, printed_limit) = each(
+    (199, "0", "0.002%", "0.00%"),
+    (2, "7.14", "7.143%", "7.14%"),
+    (9, "0.84", "0.8403%", "0.84%"),
+  )
+  with_tool(() => {
+    input = with_couples(couples).replace(`"passes": 1`, `"passes": 1, "percent": ` + limit)
+    (tables, _) = run_command("-", input: with_couples(couples)).stdout.cut_text("Recommended")
+    expect run_command("-", input: input) == CommandResult {
+      stdout: "{tables}Not acceptable: next. \"couple\" has a {chance} chance of being passed, "
+        + "which is over {printed_limit}.\n"
+        + "Recommended: strict order. No acceptable rule leaves fewer empty seats.\n",
+    }
+  })
+}
+
 test "with no rules to compare, strict order is still measured" with scenarios {
   with_tool(() => {
     expect report_after(`{"name": "next", "window": 2}`, "").last()

@@ -124,3 +124,31 @@ test "the gain that a recommendation gives is true, and is more than nothing" (m
     expect places == 4 and is_nearest(printed, places, gain)
   }
 }
+
+type BelowHundred = Int where 0 <= it < 10_000
+
+// The excess is often half of some decimal place, which is a tie when it's rounded there.
+test "a chance that's over the limit is printed above it, in the fewest places" (
+  hundredths: BelowHundred,
+  excess: (OneToFour, OneToFour),
+  zeros: Power,
+) {
+  limit = fraction.of(hundredths, 100)
+  scale = Integer.from_int(10).pow(2 + zeros).mul_int(excess.1)
+  percent = limit.minus(Fraction(Integer.from_int(-excess.0), scale))
+  chance = Fraction(percent.numerator, percent.denominator.mul_int(100))
+
+  allowed = Allowance { passes: 0, percent: stand.Hundredths.units(hundredths) }
+  advice = Advice(with_rules(stand_of([(1, 0, 1)], [(1, 0)]), [], allowed))
+  sentence = objections(advice.stand, [Figures { ..advice.figures[0], chance_passed: [chance] }])
+  (printed, places) = number_between(sentence, "has a ", "% chance")
+  expect number_between(sentence, "is over ", "%.") == (limit, 2)
+  expect limit.is_less_than(printed)
+  expect places >= 2 and is_nearest(printed, places, percent)
+
+  // With fewer places it rounds to the limit. A tie only goes up if the limit's last digit is odd.
+  for fewer in 2..places { expect is_nearest(limit, fewer, percent) }
+  if hundredths % 2 == 1 and places > 2 {
+    expect percent.minus(limit).is_less_than(fraction.of(1, 200))
+  }
+}

@@ -4,9 +4,6 @@
 
 - **Should a stand that's too large to solve be refused?** None is, so a window of 20 can run until
   memory is gone, with no warning. A limit on states would stop it early, but someone has to set it.
-- **Should a chance that prints as the limit be refused?** Limits are compared with the exact
-  figures, so the report can say that "a 0.00% chance" is "over 0.00%". It could print more digits
-  there, or compare the rounded figure.
 
 ## Rules that must always hold
 
@@ -16,6 +13,7 @@
 4. No acceptable rule leaves fewer empty seats than the recommended one.
 5. A party that no boat can carry is rejected before anything is solved.
 6. The figures are exact for a line that never empties. They're rounded only to be printed.
+7. A chance that the report says is over my limit is printed as a larger number than that limit.
 
 ## Other rules that a user would notice
 
@@ -38,6 +36,8 @@
 - The "Exactly" column is left out if any of its fractions has more than 24 characters.
 - A rule that isn't acceptable is still measured. Its reason names the first type of party that's
   over the limit, and the limit on passes is looked at before the one on chance.
+- A chance is compared with the limit exactly. Where it's given as a reason, it has the fewest
+  places, two or more, at which it rounds to more than the limit. The limit and the tables keep two.
 - Names can't repeat among the parties, the boats or the rules, whatever their case, and "strict
   order" is taken. They can't be blank or have control characters.
 - Names that only look alike are different names, such as two that differ by a zero-width space.

@@ -64,16 +64,22 @@ pub fn Fraction.exact(self) -> Text {
   if @denominator.to_int() == 1 { "{@numerator}" } else { "{@numerator}/{@denominator}" }
 }
 
+// Rounds to so many decimal places, and returns that in units of the last one.
+pub fn Fraction.rounded(self, places: Size) -> Integer {
+  @numerator.mul(Integer.from_int(10).pow(places)).div_rounded(@denominator, :half_even)
+    else panic("the denominator isn't zero")
+}
+
 // Returns text such as "0.6667".
-pub fn Fraction.decimal(self) -> Text { @in_ten_thousandths(places: 4) }
+pub fn Fraction.decimal(self) -> Text { @with_point(@rounded(4), places: 4) }
 
 // Returns text such as "66.67%".
-pub fn Fraction.percent(self) -> Text { "{@in_ten_thousandths(places: 2)}%" }
+pub fn Fraction.percent(self, places: Size = 2) -> Text {
+  "{@with_point(@rounded(places + 2), places)}%"
+}
 
-// Rounds to the nearest ten-thousandth, and puts the point before that many of the digits.
-fn Fraction.in_ten_thousandths(self, places: Size) -> Text {
-  rounded = @numerator.mul_int(10_000).div_rounded(@denominator, :half_even)
-    else panic("the denominator isn't zero")
+// Writes the rounded fraction with its sign, and puts the point before that many of the digits.
+fn Fraction.with_point(self, rounded: Integer, places: Size) -> Text {
   digits = rounded.magnitude.decimal().pad_start(places + 1, '0')
   point = digits.size - places
   sign = if @numerator.negative { "-" } else { "" }

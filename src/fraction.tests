@@ -12,6 +12,8 @@ test "decimals are rounded to the nearest, and a tie goes to the even digit" {
   expect of(199_999, 20_000).decimal() == "10.0000"
   expect of(1, 2_000).percent() == "0.05%"
   expect of(0).percent() == "0.00%"
+  expect of(1, 64).percent(places: 3) == "1.562%"
+  expect of(3, 64).percent(places: 3) == "4.688%"
 }
 
 test "a loss keeps its sign, however small it is" {

@@ -1,10 +1,11 @@
 // The report that the operator reads.
+import big { Integer }
 import unicode { Align }
 import ./advice { Advice }
 import ./choice
 import ./figures { Figures }
 import ./fraction { Fraction }
-import ./stand { Stand }
+import ./stand { Percent, Stand }
 
 // A longer fraction is only printed on request, since it can run to thousands of digits.
 const max_fraction_width = 24
@@ -143,8 +144,21 @@ fn reason(stand: Stand, rule: Figures, objection: choice.Objection) -> Text {
     :too_likely(kind) => {
       name = stand.parties[kind].name
       limit = stand.allowed.percent else panic("only a limit can be exceeded")
-      chance = rule.chance_passed[kind].percent()
+      chance = percent_above(rule.chance_passed[kind], limit)
       "\"{name}\" has a {chance} chance of being passed, which is over {limit}%."
     }
   }
+}
+
+// Writes the chance with the fewest places, two or more, at which it rounds to more than the limit.
+fn percent_above(chance: Fraction, limit: Percent) -> Text {
+  require fraction.of(limit.units, 10_000).is_less_than(chance)
+
+  var places: Size = 2, limit_units = Integer.from_int(limit.units)
+  while chance.rounded(places + 2).compare(limit_units) <= 0 {
+    places += 1
+    limit_units = limit_units.mul_int(10)
+  }
+
+  chance.percent(places)
 }

@@ -5,7 +5,7 @@
 // step is about a nanosecond. After changing a stage, run slow/sizes.sh to see that they still fit.
 import ./stand { Count }
 
-const max_steps = 50_000_000_000
+const max_steps = 40_000_000_000
 const max_bytes = 1_600_000_000
 
 // What's left to spend.

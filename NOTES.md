@@ -2,8 +2,7 @@
 
 ## Open questions about the spec
 
-- **Should a stand that's too large to solve be refused?** None is, so a window of 20 can run until
-  memory is gone, with no warning. A limit on states would stop it early, but someone has to set it.
+None.
 
 ## Rules that must always hold
 
@@ -14,6 +13,10 @@
 5. A party that no boat can carry is rejected before anything is solved.
 6. The figures are exact for a line that never empties. They're rounded only to be printed.
 7. A chance that the report says is over my limit is printed as a larger number than that limit.
+8. A stand is either solved exactly, under every one of its rules, or refused. No figure, worst case
+   or recommendation comes from a search that was cut short.
+9. A stand is refused as too large on every machine or on none. The limits never change the figures
+   or the recommended rule of one that's solved.
 
 ## Other rules that a user would notice
 
@@ -41,5 +44,7 @@
 - Names can't repeat among the parties, the boats or the rules, whatever their case, and "strict
   order" is taken. They can't be blank or have control characters.
 - Names that only look alike are different names, such as two that differ by a zero-width space.
+- Each rule has the whole of the limits to itself, so a stand with many large rules can take longer
+  than a minute. A rule that's too large refuses the stand even if it could never be recommended.
 - An unknown field in the input is an error, so that a misspelled limit isn't ignored.
 - A share is at least 1, and the shares have to add up to less than 2^63.

@@ -65,17 +65,31 @@ Recommended: next. It fills 0.1091 more seats per boat than strict order.
 
 Strict order, where nobody steps ahead, is always included. *Gain* is the seats that a rule fills
 beyond it, *leave full* is the share of boats with no empty seat, and *spare bags* is unused room
-for luggage. The exit code is 1 if the description is rejected, 2 for a wrong command line or a file
-that can't be read, and 3 if the report couldn't be written. If its reader goes away, as with
-`| head`, it's 141.
+for luggage. The exit code is 1 if the description is rejected or too large to solve, 2 for a wrong
+command line or a file that can't be read, and 3 if the report couldn't be written. If its reader
+goes away, as with `| head`, it's 141.
 
-No size is refused, but time and memory grow steeply with the window. On a ten-seat boat, with
-`max_passes` at 2, five types of party took 2 s with a window of 7. Eight types took 0.4 s with a
-window of 4, and 7 s with 5. Without `max_passes`, that last one took 22 s and 290 MB. With a
-window of 20, five types had used 9 GB after 20 s, and hadn't finished.
+## The limits
 
-They also grow with the square of the number of boats listed: the airport example took 4 s and
-260 MB with 100. Boats that are all alike only need to be listed once.
+Each rule, including strict order, may take **40 billion steps** of work and **1.6 GB** of tables.
+Both are counted from the sizes of the problem, such as its states and the length of its fractions,
+so a stand is refused on every machine or on none. A step is about a nanosecond, and the counts err
+on the high side, so a rule is solved or refused within about a minute and 2 GB. If any rule is over
+either limit, there's no report, and the first such rule is named:
+
+```text
+water-taxis: the rule "everyone" is too large to solve: try a smaller window, a lower max_passes or fewer types of party
+```
+
+Work grows steeply with the window, and with the square of the seats and of the boats listed. Boats
+that are all alike only need to be listed once.
+
+| Stand | Solved | Refused |
+|-|-|-|
+| The airport's parties and boat, with `max_passes` at 2 | A window of 8, in 8 s | 9 |
+| The same, with no `max_passes` | A window of 6, in 3 s | 7 |
+| The same, with a window of 3 and `max_passes` at 2 | 500 boats, in 8 s | 700 |
+| Solos and couples, with a window of 2 | 25,000 seats, in 20 s | 50,000 |
 
 ## What's proved, and what's only checked
 
@@ -101,6 +115,9 @@ not on the program's own counters.
 - Once the JSON is read, a stand is accepted exactly when it has a party and a boat, each party fits
   some boat, no name repeats within a list, no rule is named "strict order" and the shares fit in
   63 bits. Any other is refused for a kind of reason that's true of it, and isn't solved.
+- An accepted stand is either solved in full, under every one of its rules, or refused as too large.
+  It's only refused for the first rule that runs out of steps or memory, and then nothing is printed
+  on standard output and the exit code is 1.
 - If the command line asks for a report and the exit code is 0, the stand was accepted, the report
   is printed, and its closing recommendation names the rule that was chosen.
 
@@ -112,6 +129,9 @@ nothing else.
 
 - That a run finishes without a panic. That includes the solver finding an answer, and strict order
   always being acceptable.
+- Which stands are within the limits, and that the counts keep up with the real time and memory.
+  slow/sizes.sh tries that at full size, and isn't part of `stet test`.
+- That a chance that's over the limit is printed as a larger number, and a gain never as nothing.
 - That the built-in rule named "strict order" lets nobody step ahead.
 - That there's only one steady state, so that it's the long run however the day began.
 - The other figures: gain, seats filled, leave full, spare bags and each boat's own empty seats.

@@ -1,6 +1,6 @@
 #!/bin/sh
 # Grows each number that a stand has, until the stand is refused. Every run has to end, solved or
-# refused, within about a minute and 2 GB for each rule. It takes a quarter of an hour, and needs
+# refused, within about a minute and 2 GB for each rule. It takes about ten minutes, and needs
 # GNU time:
 #
 #     stet build -o tmp/water-taxis && PROGRAM=tmp/water-taxis slow/sizes.sh

@@ -9,14 +9,17 @@ None.
 1. My party boards one boat together, and nobody vanishes from the line.
 2. No boat leaves with more passengers or more luggage than its limit.
 3. Under the recommended rule, nobody can be passed over more often than the operator allows.
-4. No acceptable rule leaves fewer empty seats than the recommended one.
+4. No acceptable rule leaves fewer empty seats than the recommended one. With a search, that covers
+   every rule that I could write with a window up to the search's.
 5. A party that no boat can carry is rejected before anything is solved.
 6. The figures are exact for a line that never empties. They're rounded only to be printed.
 7. A chance that the report says is over my limit is printed as a larger number than that limit.
-8. A stand is either solved exactly, under every one of its rules, or refused. No figure, worst case
-   or recommendation comes from a search that was cut short.
+8. A stand is either solved exactly, under every one of its rules and for all of its search, or
+   refused. No figure, worst case or recommendation comes from work that was cut short.
 9. A stand is refused as too large on every machine or on none. The limits never change the figures
    or the recommended rule of one that's solved.
+10. If I make a row's limit my own, that row's rule is recommended.
+11. If I list a found rule myself, it has the same figures.
 
 ## Other rules that a user would notice
 
@@ -28,7 +31,9 @@ None.
 - Each party is drawn from the mix afresh, so a coach that unloads ten couples at once isn't
   modeled.
 - Between rules that leave exactly as many seats empty, the one with the milder worst case wins,
-  and then the one listed first. So a rule that gains nothing loses to strict order.
+  and then the one listed first. So a rule that gains nothing loses to strict order. Found rules
+  come after the listed ones: the smaller window, `first` before `largest`, the lower `max_people`,
+  the lower `max_passes`. Leaving a number out comes last, so a found rule always has both.
 - Any gain wins, however small. If it would print as 0.0000, the recommendation says "less than
   0.0001".
 - Of two parties that are as large, `"largest"` calls the earlier.
@@ -37,14 +42,23 @@ None.
 - Decimals are rounded to the nearest, with a tie going to the even digit. A loss keeps its minus
   sign even if it rounds to zero.
 - The "Exactly" column is left out if any of its fractions has more than 24 characters.
-- A rule that isn't acceptable is still measured. Its reason names the first type of party that's
-  over the limit, and the limit on passes is looked at before the one on chance.
+- A listed rule that isn't acceptable is still measured. Its reason names the first type of party
+  that's over the limit, and the limit on passes is looked at before the one on chance. A found rule
+  is never called "Not acceptable".
+- With `--exact`, each found rule that the report names gets one block, after the listed rules, in
+  the order first named.
 - A chance is compared with the limit exactly. Where it's given as a reason, it has the fewest
   places, two or more, at which it rounds to more than the limit. The limit and the tables keep two.
 - Names can't repeat among the parties, the boats or the rules, whatever their case, and "strict
   order" is taken. They can't be blank or have control characters.
+- With a search, a rule's name that begins with "found:", in any case, is taken too. Spaces before
+  it don't help, since names are compared without those at either end.
 - Names that only look alike are different names, such as two that differ by a zero-width space.
-- Each rule has the whole of the limits to itself, so a stand with many large rules can take longer
-  than a minute. A rule that's too large refuses the stand even if it could never be recommended.
+- Each listed rule has the whole of the limits to itself, so a stand with many large rules can take
+  longer than a minute. A rule that's too large refuses the stand even if it could never be
+  recommended.
+- The search comes after the listed rules, and has one limit for all of its work. Its refusal names
+  the largest search window of 2 or more that would be solved, if there is one.
+- A search is solved whatever its window if `passes` is 0, or if nobody could ever step ahead.
 - An unknown field in the input is an error, so that a misspelled limit isn't ignored.
 - A share is at least 1, and the shares have to add up to less than 2^63.

@@ -121,6 +121,28 @@ test "with no rules to compare, strict order is still measured" with scenarios {
   })
 }
 
+test "leaving the rules out lists none" with scenarios {
+  with_tool(() => {
+    input = small.replace(`"rules": [{"name": "next", "window": 2}],`, "")
+    expect run_command("-", input: input) == CommandResult {
+      stdout: """
+        Per boat
+        Rule          Empty seats  Exactly    Gain  Seats filled  Leave full  Spare bags
+        strict order       0.2000      1/5  0.0000        90.00%      80.00%      0.0000
+
+        Chance of being passed over (and the most times it can happen to one party)
+        Rule           solo  couple
+        strict order  never   never
+
+        Decimals are rounded from exact fractions, which --exact prints.
+
+        Recommended: strict order. No acceptable rule leaves fewer empty seats.
+
+        """,
+    }
+  })
+}
+
 test "--exact prints every figure as a fraction" with scenarios {
   with_tool(() => {
     expect run_command("--exact small.json").stdout.contains("""

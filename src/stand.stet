@@ -40,7 +40,7 @@ pub data Allowance is Json {
 pub data Description is Json {
   parties: List<Party>,
   boats: List<Boat>,
-  rules: List<Rule>,
+  rules: List<Rule> = [],
   allowed: Allowance,
 }
 

@@ -67,6 +67,18 @@ spec fn Figures.are_averages(self, run: LongRun) -> Bool {
     }
 }
 
+// Whether these are the rule's own worst case, and the averages over its own long run.
+pub spec fn Figures.are_true_of(self, stand: Stand, rule: Rule) -> Bool {
+  lines.is_worst_case(stand, rule, @most_passes)
+    and @chance_passed.size == stand.parties.size
+    and any run: LongRun {
+      run.pattern.predicts(stand, rule)
+        and run.pattern.reaches_every_state(stand)
+        and run.is_steady(stand)
+        and @are_averages(run)
+    }
+}
+
 // How often things happen, in a stretch of time that's long enough to make each a whole number.
 data Tally { arrivals: List<Integer>, outcomes: List<(Outcome, Integer)>, run: ProofOnly<LongRun> }
 
@@ -185,18 +197,16 @@ fn Tally.chance_passed(self, kind: Size) -> Fraction {
 
 // Fails if that would take more than the limits allow. Otherwise they change nothing.
 pub fn measure(stand: Stand, rule: Rule, limits: Budget = Budget()) -> Figures {
-  claim if succeeds { lines.is_worst_case(stand, rule, result.most_passes) }
-  claim if succeeds { result.chance_passed.size == stand.parties.size }
-  claim if succeeds {
-    any run: LongRun {
-      run.pattern.predicts(stand, rule)
-        and run.pattern.reaches_every_state(stand)
-        and run.is_steady(stand)
-        and result.are_averages(run)
-    }
-  }
+  claim if succeeds { result.are_true_of(stand, rule) }
 
   var budget = limits
+  measure_and_pay(stand, rule, edit budget)
+}
+
+// Like `measure`, for a caller that needs to know what's left of the budget.
+pub fn measure_and_pay(stand: Stand, rule: Rule, edit budget: Budget) -> Figures {
+  claim if succeeds { result.are_true_of(stand, rule) }
+
   found = pattern.explore(stand, rule, edit budget).merged(edit budget)
   prove found.predicts(stand, rule) and found.reaches_every_state(stand)
   tally = tally_long_run(stand, found, edit budget)

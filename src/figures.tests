@@ -99,6 +99,15 @@ test "a budget that's too small gives no figures, and any other gives the same" 
   expect figures == expected
 }
 
+test "a rule needs exactly the steps that it pays" (sample: Sample) {
+  set_time_limit(120s)
+  var left = Budget()
+  figures = measure_and_pay(sample.stand(), sample.rule(), edit left)
+  paid = Budget().steps - left.steps
+  expect measure(sample.stand(), sample.rule(), Budget(steps: paid)) == figures
+  expect measure(sample.stand(), sample.rule(), Budget(steps: paid - 1)) fails budget.Exhausted {}
+}
+
 test "either limit is enough to refuse a rule" {
   limits = each(Budget(steps: 1_000_000), Budget(bytes: 100_000))
   taxis = stand_of([(1, 0, 1), (2, 0, 1)], [(3, 0)])

@@ -36,15 +36,25 @@ pub data Allowance is Json {
   percent: Percent?,  // the highest chance of being passed over that any type of party may have
 }
 
+// Asks for every rule to be tried, with a window up to this one.
+pub data Search is Json { window: Positive }
+
 // The input file, before its parts have been checked against each other.
 pub data Description is Json {
   parties: List<Party>,
   boats: List<Boat>,
   rules: List<Rule> = [],
+  search: Search? = none,
   allowed: Allowance,
 }
 
-pub type Problem = no_parties | no_boats | too_large(Party) | repeated_name(Text) | shares_overflow
+pub type Problem =
+  | no_parties
+  | no_boats
+  | too_large(Party)
+  | repeated_name(Text)
+  | reserved_name(Text)
+  | shares_overflow
 
 pub fn Problem.message(self) -> Text {
   match self {
@@ -55,7 +65,7 @@ pub fn Problem.message(self) -> Text {
       bags = party.bags.with_noun("bag", "bags")
       "no boat can carry the party \"{party.name}\", of {people} with {bags}"
     }
-    :repeated_name(name) => "the name \"{name}\" is already taken"
+    :repeated_name(name) | :reserved_name(name) => "the name \"{name}\" is already taken"
     :shares_overflow => "the shares add up to more than {Int.max_value()}"
   }
 }
@@ -63,10 +73,14 @@ pub fn Problem.message(self) -> Text {
 // The rule that the others are measured against.
 pub const strict_order = Rule { name: "strict order", window: 1, max_people: none, max_passes: 0 }
 
+// The name of each rule that a search finds begins with this.
+pub const found_prefix = "found:"
+
 pub type Stand {
   pub readonly parties: List<Party>,
   pub readonly boats: List<Boat>,  // They come in turn.
   pub readonly rules: List<Rule>,  // The first is strict order.
+  pub readonly search: Search?,
   pub readonly allowed: Allowance,
 }
   claim @parties.size > 0 and @boats.size > 0
@@ -90,6 +104,10 @@ spec fn Description.has_repeated_name(self) -> Bool {
     or has_repeat(([strict_order] + @rules).map(rule => rule.name))
 }
 
+spec fn Description.has_reserved_name(self) -> Bool {
+  @search is not none and any rule in @rules { unicode.name_key(rule.name).starts_with("found:") }
+}
+
 spec fn Description.is_valid(self) -> Bool {
   @parties.size > 0
     and @boats.size > 0
@@ -97,6 +115,7 @@ spec fn Description.is_valid(self) -> Bool {
       any boat in @boats { party.people <= boat.seats and party.bags <= boat.bags }
     }
     and not @has_repeated_name()
+    and not @has_reserved_name()
     and @parties.sum(party => party.share) <= Int.max_value()
 }
 
@@ -106,6 +125,7 @@ pub fn Stand.new(description: Description) -> Stand {
   claim if fails Problem.no_parties { description.parties.is_empty() }
   claim if fails Problem.no_boats { description.boats.is_empty() }
   claim if fails Problem.repeated_name(_) { description.has_repeated_name() }
+  claim if fails Problem.reserved_name(_) { description.has_reserved_name() }
   claim if fails Problem.shares_overflow {
     description.parties.sum(party => party.share) > Int.max_value()
   }
@@ -121,10 +141,11 @@ pub fn Stand.new(description: Description) -> Stand {
     result.parties == description.parties
       and result.boats == description.boats
       and result.rules == [strict_order] + description.rules
+      and result.search == description.search
       and result.allowed == description.allowed
   }
 
-  Description { parties, boats, allowed, .. } = description
+  Description { parties, boats, search, allowed, .. } = description
   if parties.is_empty() { fail Problem.no_parties }
   if boats.is_empty() { fail Problem.no_boats }
   if parties.first_where(party => not boats.any(boat => boat.can_carry(party))) is some(party) {
@@ -137,8 +158,16 @@ pub fn Stand.new(description: Description) -> Stand {
     if first_repeat(names) is some(name) { fail Problem.repeated_name(name) }
   }
 
+  if search is not none {
+    for rule in description.rules {
+      if unicode.name_key(rule.name).starts_with(found_prefix) {
+        fail Problem.reserved_name(rule.name)
+      }
+    }
+  }
+
   if parties.sum(party => i128(party.share)) > Int.max_value() { fail Problem.shares_overflow }
-  Stand { parties, boats, rules, allowed }
+  Stand { parties, boats, rules, search, allowed }
 }
 
 fn Boat.can_carry(self, party: Party) -> Bool { party.people <= @seats and party.bags <= @bags }

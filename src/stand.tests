@@ -53,6 +53,28 @@ test "a name that only looks like another is a different name" {
   expect refusal(`"next"`, `"strict order\u200b"`) is none
 }
 
+test "a name that begins like a found rule's is only taken if there's a search" {
+  name = each("found:", "Found: mine", "FOUND:x", " found: mine")
+  listed = `"rules": [{"name": "next"`
+  renamed = listed.replace("next", name)
+  expect refusal(listed, renamed) is none
+  expect refusal(listed, `"search": {"window": 1}, ` + renamed)
+    == "the name \"{name}\" is already taken"
+}
+
+test "a search takes no other names" {
+  searching = example.replace(`"allowed"`, `"search": {"window": 2}, "allowed"`)
+  expect read(searching.replace("next", each("found", "found it", "not found: x"))) succeeds
+  expect read(searching.replace(each("couple", "taxi"), "found: x")) succeeds
+}
+
+test "a search needs a whole window of 1 or more, and nothing else" {
+  expect refusal(`"allowed"`, `"search": {"window": 0}, "allowed"`)
+    == `"search.window": must be 1 or more`
+  search = each(`{}`, `{"window": 2.5}`, `{"window": 2, "pick": "first"}`)
+  expect (refusal(`"allowed"`, "\"search\": {search}, \"allowed\"") else "").contains("search")
+}
+
 test "a name may be in two lists, and the shares may add up to the largest Int" {
   expect refusal(`"taxi"`, `"couple"`) is none
   expect refusal(`"next"`, `"taxi"`) is none
@@ -65,6 +87,7 @@ test "each field is read into its own place" {
       "parties": [{"name": "a", "people": 1, "bags": 2, "share": 3}],
       "boats": [{"name": "b", "seats": 4, "bags": 5}],
       "rules": [{"name": "c", "window": 6, "max_people": 7, "max_passes": 8, "pick": "largest"}],
+      "search": {"window": 11},
       "allowed": {"passes": 9, "percent": 10.25}
     }
     `)
@@ -72,6 +95,7 @@ test "each field is read into its own place" {
   expect stand.boats == [Boat { name: "b", seats: 4, bags: 5 }]
   expect stand.rules[1]
     == Rule { name: "c", window: 6, max_people: 7, max_passes: 8, pick: :largest }
+  expect stand.search == Search { window: 11 }
   expect stand.allowed == Allowance { passes: 9, percent: 10.25 }
 }
 

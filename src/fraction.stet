@@ -59,6 +59,11 @@ pub fn Fraction.is_less_than(self, other: Fraction) -> Bool {
   @numerator.mul(other.denominator).compare(other.numerator.mul(@denominator)) < 0
 }
 
+// How many 64-bit words the longer of its two numbers takes, which is what budgets go by.
+pub fn Fraction.words(self) -> Size {
+  max(@numerator.magnitude.limbs.size, @denominator.magnitude.limbs.size)
+}
+
 // Returns text such as "2/3", or "2" for a whole number.
 pub fn Fraction.exact(self) -> Text {
   if @denominator.to_int() == 1 { "{@numerator}" } else { "{@numerator}/{@denominator}" }

@@ -1,7 +1,7 @@
 // Small stands for the other tests, written by hand or generated.
 import ./budget { Budget }
 import ./pattern { Pattern }
-import ./stand { Allowance, Boat, Description, Party, Pick, Rule, Stand }
+import ./stand { Allowance, Boat, Description, Party, Pick, Rule, Search, Stand }
 
 // Parties are (people, bags, share), and boats are (seats, bags).
 pub fn stand_of(parties: [(Int, Int, Int)], boats: [(Int, Int)]) -> Stand {
@@ -72,11 +72,17 @@ pub fn Sample.stand(self, rounds: Size = 1) -> Stand {
 pub fn Sample.rule(self) -> Rule { rule_of(@window, @max_people, @max_passes, @pick) }
 
 // The same parties and boats, with these rules to compare.
-pub fn with_rules(taxis: Stand, rules: [Rule], allowed: Allowance) -> Stand {
+pub fn with_rules(
+  taxis: Stand,
+  rules: [Rule],
+  allowed: Allowance,
+  search_window: Int? = none,
+) -> Stand {
   Stand.new(Description {
     parties: taxis.parties,
     boats: taxis.boats,
     rules: List.filled_by(rules.size, i => Rule { ..rules[i], name: "rule {i + 1}" }),
+    search: search_window.map(window => Search { window }),
     allowed,
   }) catch _ {
     panic("the sample isn't a valid stand")

@@ -1,0 +1,97 @@
+// Trying every rule that the operator could write, with a window up to the search's.
+//
+// There's no end to those rules, but most are left out, since each acts like one that wins the tie.
+// - A `max_people` acts like the largest size of party that's within it, and none like the largest
+//   of all. If no party is that small, it's strict order, as is a `max_passes` of 0.
+// - Once a `max_passes` is never reached, a higher one or none changes nothing.
+// - A `max_passes` that's over the operator's limit, or none, is only acceptable if nobody is
+//   passed beyond that limit anyway. Then it acts like the limit itself.
+// - If nobody steps ahead from second place, nobody does from further back, since a party that
+//   could might have come second.
+import ./budget { Budget }
+import ./figures { Figures, measure_and_pay }
+import ./stand { Pick, Positive, Rule, Stand, found_prefix }
+
+pub data Found { rule: Rule, figures: Figures }
+
+pub data TooLarge {
+  largest_window: Positive?,  // of 2 or more, that a search could have and be solved
+}
+
+pub fn TooLarge.message(self) -> Text {
+  remedy = if @largest_window is some(window) {
+    "the largest search window that would be solved is {window}"
+  } else {
+    "try a lower limit on passes or fewer types of party"
+  }
+
+  "the search is too large to solve: {remedy}"
+}
+
+// Returns the rules in the order that wins ties. The limits are for all of them together.
+pub fn find_rules(stand: Stand, limits: Budget = Budget()) -> List<Found> {
+  var found = List<Found>(), budget = limits
+  search = stand.search else return found
+
+  // What a window costs doesn't depend on the ones after it, so a search that stopped at the last
+  // one to be paid for would be solved.
+  for window in 2..=search.window {
+    found.append(try_window(stand, window, edit budget) catch _ {
+      fail TooLarge { largest_window: if window > 2 { window - 1 } else { none } }
+    })
+
+    if found.all(tried => tried.figures.most_passes.all(most => most == 0)) { break }
+  }
+
+  found
+}
+
+fn try_window(stand: Stand, window: Positive, edit budget: Budget) -> List<Found> {
+  var sizes = stand.parties.map(party => party.people).sorted(), found = List<Found>()
+  sizes.dedup()
+  for pick in Pick.all {
+    for max_people in sizes {
+      found.append(try_each_max_passes(stand, window, pick, max_people, edit budget))
+    }
+  }
+
+  found
+}
+
+fn try_each_max_passes(
+  stand: Stand,
+  window: Positive,
+  pick: Pick,
+  max_people: Positive,
+  edit budget: Budget,
+) -> List<Found> {
+  var found = List<Found>()
+  for max_passes in 1..=stand.allowed.passes {
+    name = "{found_prefix} window {window}, {pick.name}, max_people {max_people}, max_passes {max_passes}"
+    tried = try_rule(stand, Rule { name, window, max_people, max_passes, pick }, edit budget)
+    is_reached = tried.figures.most_passes.any(most => most >= max_passes)
+    found.push(tried)
+    if not is_reached { break }
+  }
+
+  found
+}
+
+// This covers finding a prime, which is too little for one rule's own budget to count.
+const steps_to_begin = 300_000
+
+// A rule's tables are gone once it's measured, so only its figures take room from the next rule.
+fn try_rule(stand: Stand, rule: Rule, edit budget: Budget) -> Found {
+  var left = copy budget
+  figures = measure_and_pay(stand, rule, edit left)
+  budget.spend(steps: steps_to_begin + budget.steps - left.steps, bytes: bytes_to_keep(figures))
+  Found { rule, figures }
+}
+
+fn bytes_to_keep(figures: Figures) -> i128 {
+  totals = [figures.empty_seats, figures.seats_filled, figures.leaving_full, figures.spare_bags]
+  words = totals.sum(total => total.words())
+    + figures.empty_seats_by_boat.sum(seats => seats.words())
+    + figures.chance_passed.sum(chance => chance.words())
+  1_000 + 200 * (figures.empty_seats_by_boat.size + figures.chance_passed.size) + 32 * words
+}

@@ -1,0 +1,90 @@
+import ./figures { measure }
+import ./samples { Sample, UpToThree, stand_of, with_rules }
+import ./stand { Allowance }
+
+fn searching(taxis: Stand, window: Int, passes: Int) -> Stand {
+  with_rules(taxis, [], Allowance { passes, percent: none }, search_window: window)
+}
+
+fn names_found(taxis: Stand) -> List<Text> { find_rules(taxis).map(found => "{found.rule.name}") }
+
+test "rules come in the order that wins ties, however the parties are listed" {
+  taxis = stand_of([(4, 0, 1), (1, 0, 1), (4, 1, 1)], [(5, 1)])
+  var expected = List<Text>()
+  for start in ["2, first", "2, largest", "3, first", "3, largest"] {
+    for end in ["1, max_passes 1", "1, max_passes 2", "4, max_passes 1", "4, max_passes 2"] {
+      expected.push("found: window {start}, max_people {end}")
+    }
+  }
+
+  expect names_found(searching(taxis, window: 3, passes: 2)) == expected
+}
+
+// With five seats, up to three solos step ahead of a four.
+test "max_passes goes no higher than the first that's never reached" {
+  taxis = searching(stand_of([(1, 0, 1), (4, 0, 1)], [(5, 0)]), 2, passes: Int.max_value())
+  expect find_rules(taxis).filter_map(found => found.rule.max_passes).max() == 4
+}
+
+test "nothing is tried without a search, with a window of 1, or if no pass is allowed" {
+  taxis = stand_of([(1, 0, 1), (2, 0, 1)], [(2, 0)])
+  expect names_found(with_rules(taxis, [], Allowance { passes: 1, percent: none })) == []
+  expect names_found(searching(taxis, window: 1, passes: 1)) == []
+  expect names_found(searching(taxis, window: Int.max_value(), passes: 0)) == []
+}
+
+test "a huge search is solved if nobody could step ahead" {
+  couples = stand_of([(2, 0, 1)], [(3, 0)])
+  found = find_rules(searching(couples, window: Int.max_value(), passes: Int.max_value()))
+  expect found.all(tried => tried.rule.window == 2)
+}
+
+type UpToWindowThree = Int where 2 <= it <= 3
+
+test "a found rule has the same figures when it's listed" (
+  sample: Sample,
+  window: UpToWindowThree,
+  passes: UpToThree,
+) {
+  set_time_limit(120s)
+  for found in find_rules(searching(sample.stand(), window, passes)) {
+    listed = with_rules(sample.stand(), [found.rule], Allowance { passes: 0, percent: 0 })
+    expect measure(listed, listed.rules[1]) == found.figures
+  }
+}
+
+type Allowed = Int where 0 <= it <= 60
+
+test "a refusal names the largest window that would be solved" (
+  sample: Sample,
+  passes: UpToThree,
+  allowed: Allowed,
+) {
+  set_time_limit(120s)
+  limits = each(Budget(steps: allowed * 300_000), Budget(bytes: allowed * 2_000))
+  _ = find_rules(searching(sample.stand(), Int.max_value(), passes), limits) catch refusal {
+    if refusal.largest_window is some(window) {
+      largest = searching(sample.stand(), window, passes)
+      expect window >= 2
+      expect find_rules(largest, limits) == find_rules(largest)
+    }
+
+    next = searching(sample.stand(), (refusal.largest_window else 1) + 1, passes)
+    expect find_rules(next, limits) fails TooLarge { .. }
+    return
+  }
+}
+
+test "the limit is on all of the rules together" {
+  taxis = searching(stand_of([(1, 0, 1), (2, 0, 1)], [(2, 0)]), window: 10, passes: 1)
+  limits = each(Budget(steps: 3_000_000), Budget(bytes: 30_000))
+  expect find_rules(taxis, limits) fails TooLarge { .. }
+  for found in find_rules(taxis) { expect measure(taxis, found.rule, limits) succeeds }
+}
+
+test "a refusal only names a window if there's one to name" {
+  expect TooLarge { largest_window: 7 }.message()
+    == "the search is too large to solve: the largest search window that would be solved is 7"
+  expect TooLarge { largest_window: none }.message()
+    == "the search is too large to solve: try a lower limit on passes or fewer types of party"
+}

@@ -2,6 +2,7 @@
 import ./choice
 import ./figures { Figures, measure }
 import ./lines { Line, is_worst_case, scene_after }
+import ./search
 import ./stand { Count, Rule, Stand, strict_order }
 
 // Whether every line is served under this rule, and nobody in it, boarded or still waiting, sees
@@ -16,18 +17,20 @@ pub spec fn passes_nobody_too_often(stand: Stand, rule: Rule) -> Bool {
   }
 }
 
-// The figures are in the order of the stand's rules, so the first are for strict order.
 pub type Advice {
   pub readonly stand: Stand,
-  pub readonly figures: List<Figures>,
+  pub readonly rules: List<Rule>,  // the stand's, from strict order on, and then the found ones
+  pub readonly figures: List<Figures>,  // for each of those
   pub readonly recommended: Size,
 }
-  claim @recommended < @figures.size and @figures.size == @stand.rules.size
+  claim @recommended < @figures.size and @figures.size == @rules.size
+  claim @stand.rules.is_prefix_of(@rules)
   // Under the recommended rule, nobody can be passed more often than the operator allows.
-  claim passes_nobody_too_often(@stand, @stand.rules[@recommended])
+  claim passes_nobody_too_often(@stand, @rules[@recommended])
   // Each rule has its own figures, and a rule is only over the limit on passes if some line is.
   claim every at, rule in @stand.rules { measure(@stand, rule) returns own and @figures[at] == own }
-  claim every at, rule in @stand.rules {
+  claim every at, rule in @rules { @figures[at].are_true_of(@stand, rule) }
+  claim every at, rule in @rules {
     passes_nobody_too_often(@stand, rule)
       == @figures[at].most_passes.all(most => most <= @stand.allowed.passes)
   }
@@ -59,20 +62,30 @@ pub fn Advice.new(stand: Stand) -> Advice {
     }
   }
 
-  var figures = List<Figures>()
+  // The search only counts once each of those rules is solved.
+  claim if fails search.TooLarge(_) {
+    every rule in stand.rules { measure(stand, rule) returns _ }
+  }
+
+  var rules = copy stand.rules, figures = List<Figures>()
   for rule in stand.rules {
     figures.push(measure(stand, rule) catch _ { fail TooLarge { rule } })
   }
 
+  for found in search.find_rules(stand) {
+    rules.push(found.rule)
+    figures.push(found.figures)
+  }
+
   recommended = choice.best(figures, stand.allowed) else panic("strict order passes nobody")
-  prove every at, rule in stand.rules {
+  prove every at, rule in rules {
     passes_nobody_too_often(stand, rule)
       == figures[at].most_passes.all(most => most <= stand.allowed.passes)
   } by {
     worst_case_decides(stand, rule, figures[at].most_passes)
   }
 
-  Advice { stand, figures, recommended }
+  Advice { stand, rules, figures, recommended }
 }
 
 proof fn worst_case_decides(stand: Stand, rule: Rule, most_passes: [Count]) {

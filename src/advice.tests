@@ -37,6 +37,40 @@ test "the model finds no better rule within the limits" (
   }
 }
 
+type UpToWindowThree = Int where 1 <= it <= 3
+
+// No sample has a party of more than four.
+test "a search recommends what listing every rule would" (
+  sample: Sample,
+  window: UpToWindowThree,
+  passes: UpToThree?,
+  percent: UpToHundred?,
+) {
+  set_time_limit(120s)
+  allowed = Allowance {
+    passes: passes else 1_000_000,
+    percent: percent.map(whole => stand.Hundredths(whole)),
+  }
+
+  searched = Advice(with_rules(sample.stand(), [sample.rule()], allowed, search_window: window))
+
+  // The numbers go past the worst case of every rule, and not just those that the search tried.
+  uncapped = model.every_rule(window, 4, 0).filter(rule => rule.max_passes is none)
+  worst = uncapped.flat_map(rule => measure(searched.stand, rule).most_passes).max() else 0
+  rules = searched.stand.rules + model.every_rule(window, 5, worst + 1)
+  listed = Advice(with_rules(sample.stand(), rules[1..], allowed))
+  expect searched.rules[searched.recommended] == rules[listed.recommended]
+  expect searched.figures[searched.recommended] == listed.figures[listed.recommended]
+}
+
+test "a listed rule wins its tie with a found one" {
+  allowed = Allowance { passes: 1, percent: none }
+  taxis = stand_of([(1, 0, 1), (2, 0, 1)], [(2, 0)])
+  advice = Advice(with_rules(taxis, [rule_of(2)], allowed, search_window: 2))
+  expect advice.figures[1] == advice.figures[2]
+  expect advice.recommended == 1
+}
+
 test "a refusal suggests a smaller window, unless it's strict order that's too large" {
   expect TooLarge { rule: rule_of(20) }.message()
     == `the rule "rule" is too large to solve: try a smaller window, a lower max_passes or `

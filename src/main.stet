@@ -7,6 +7,7 @@ import json
 import system
 import ./advice { Advice }
 import ./report
+import ./search
 import ./stand
 
 // Works out how full shared water taxis leave, and who gets passed over, under each rule.
@@ -54,7 +55,13 @@ fn main() -> u8 {
     }
   }
 
-  solution = Advice(taxi_stand) catch e { return report_error(exit_rejected, e.message()) }
+  solution = Advice(taxi_stand) catch e {
+    return match e {
+      advice.TooLarge(refusal) => report_error(exit_rejected, refusal.message())
+      search.TooLarge(refusal) => report_error(exit_rejected, refusal.message())
+    }
+  }
+
   text = report.write(solution, options.exact)
   io.with_stdout(print => print(text)) catch e {
     return report_error(exit_output_lost, "the output is incomplete: {e}")

@@ -193,6 +193,18 @@ test "a party that's too large is rejected, and nothing is reported" with scenar
   })
 }
 
+test "with a search, a rule's name can't begin with found:" with scenarios {
+  with_tool(() => {
+    input = small
+      .replace(`"next"`, `"Found: mine"`)
+      .replace(`"allowed"`, `"search": {"window": 2}, "allowed"`)
+    expect run_command("-", input: input) == CommandResult {
+      exit_code: 1,
+      stderr: "water-taxis: the name \"Found: mine\" is already taken\n",
+    }
+  })
+}
+
 // test/too-large.sh has the stands that are refused.
 test "a huge window is solved if nobody could step ahead" with scenarios {
   with_tool(() => {

@@ -1,6 +1,6 @@
 // A plain model of the stand, written from README.md's words. It shares no logic with the program:
 // its dispatcher always sees the whole window, and it keeps a list of who's aboard.
-import ./stand { Rule, Stand }
+import ./stand { Pick, Rule, Stand }
 
 pub data Traveler { kind: Int, passes: Int }
 
@@ -26,6 +26,30 @@ pub fn next_to_board(stand: Stand, rule: Rule, boat: Int, aboard: [Int], line: [
 pub data Log {
   boarded: List<Traveler> = [],
   empty_seats: List<(Int, Int)> = [],  // each boat that left, and its empty seats
+}
+
+// Every rule that could be written with a window from 2 to this one and numbers up to these, in the
+// order that wins ties. Each is named as a search would, if it has both of its numbers.
+pub fn every_rule(most_window: Int, most_people: Int, most_passes: Int) -> List<Rule> {
+  var rules = List<Rule>()
+  for window in 2..=most_window {
+    for pick in [Pick.first, :largest] {
+      for people in 1..=most_people + 1 {
+        for passes in 0..=most_passes + 1 {
+          var rule = Rule { name: "unnamed", window, max_people: none, max_passes: none, pick }
+          if people <= most_people { rule.max_people = people }
+          if passes <= most_passes { rule.max_passes = passes }
+          if people <= most_people and passes <= most_passes {
+            rule.name = "found: window {window}, {pick}, max_people {people}, max_passes {passes}"
+          }
+
+          rules.push(rule)
+        }
+      }
+    }
+  }
+
+  rules
 }
 
 // Loads boats from this line, for as long as it fills the window.

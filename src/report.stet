@@ -17,25 +17,31 @@ pub fn write(advice: Advice, is_exact: Bool) -> Text {
   claim result.ends_with(recommendation(advice))
 
   Advice { stand, figures: rules, .. } = advice
-  var sections: List<Text> = [boats_table(stand, rules)]
-  if stand.boats.size > 1 { sections.push(fleet_table(stand, rules)) }
-  sections.push(passes_table(stand, rules))
-  sections.push(if is_exact { exact_figures(stand, rules) } else { rounding_note })
-  sections.push(objections(stand, rules))
+
+  // Of the found rules, only one that's recommended joins the listed ones.
+  var shown = List<Size>.filled_by(stand.rules.size, at => at)
+  shown.push_unique(advice.recommended)
+
+  var sections: List<Text> = [boats_table(advice, shown)]
+  if stand.boats.size > 1 { sections.push(fleet_table(advice, shown)) }
+  sections.push(passes_table(advice, shown))
+  sections.push(if is_exact { exact_figures(advice, shown) } else { rounding_note })
+  sections.push(objections(stand, rules[..stand.rules.size]))
   sections.join("\n") + recommendation(advice)
 }
 
-// Lays out a row for each rule, with its name and then its cells.
+// Lays out a row for the rule at each of these positions, with its name and then its cells.
 fn table_of_rules(
-  stand: Stand,
+  advice: Advice,
+  shown: [Size],
   title: Str,
   headings: [Text],
   cells: fn(Size) -> List<Text>,
 ) -> Text {
   var rows: List<List<Text>> = [["Rule"]]
   rows[0].extend(headings)
-  for at, rule in stand.rules {
-    var row: List<Text> = [rule.name]
+  for at in shown {
+    var row: List<Text> = [advice.rules[at].name]
     row.append(cells(at))
     rows.push(row)
   }
@@ -49,13 +55,14 @@ fn seats_gained(rules: [Figures], at: Size) -> Fraction {
   rules[0].empty_seats.minus(rules[at].empty_seats)
 }
 
-fn boats_table(stand: Stand, rules: [Figures]) -> Text {
-  fractions = rules.map(rule => rule.empty_seats.exact())
-  has_room = fractions.all(text => text.size <= max_fraction_width)
+fn boats_table(advice: Advice, shown: [Size]) -> Text {
+  rules = advice.figures
+  fractions = Map.of(shown, at => (at, rules[at].empty_seats.exact()))
+  has_room = fractions.all((_, text) => text.size <= max_fraction_width)
   var headings: List<Text> = ["Empty seats", "Gain", "Seats filled", "Leave full", "Spare bags"]
   if has_room { headings.insert(1, "Exactly") }
 
-  table_of_rules(stand, "Per boat", headings, at => {
+  table_of_rules(advice, shown, "Per boat", headings, at => {
     var cells: List<Text> = [
       rules[at].empty_seats.decimal(),
       seats_gained(rules, at).decimal(),
@@ -68,16 +75,17 @@ fn boats_table(stand: Stand, rules: [Figures]) -> Text {
   })
 }
 
-fn fleet_table(stand: Stand, rules: [Figures]) -> Text {
-  headings = stand.boats.map(boat => "{boat.name}")
-  table_of_rules(stand, "Empty seats on each boat", headings, at => {
-    rules[at].empty_seats_by_boat.map(seats => seats.decimal())
+fn fleet_table(advice: Advice, shown: [Size]) -> Text {
+  headings = advice.stand.boats.map(boat => "{boat.name}")
+  table_of_rules(advice, shown, "Empty seats on each boat", headings, at => {
+    advice.figures[at].empty_seats_by_boat.map(seats => seats.decimal())
   })
 }
 
-fn passes_table(stand: Stand, rules: [Figures]) -> Text {
+fn passes_table(advice: Advice, shown: [Size]) -> Text {
+  Advice { stand, figures: rules, .. } = advice
   title = "Chance of being passed over (and the most times it can happen to one party)"
-  table_of_rules(stand, title, stand.parties.map(party => "{party.name}"), at => {
+  table_of_rules(advice, shown, title, stand.parties.map(party => "{party.name}"), at => {
     List.filled_by(stand.parties.size, kind => {
       most = rules[at].most_passes[kind]
       if most == 0 { "never" } else { "{rules[at].chance_passed[kind].percent()} ({most})" }
@@ -85,10 +93,12 @@ fn passes_table(stand: Stand, rules: [Figures]) -> Text {
   })
 }
 
-fn exact_figures(stand: Stand, rules: [Figures]) -> Text {
+fn exact_figures(advice: Advice, shown: [Size]) -> Text {
+  Advice { stand, figures: rules, .. } = advice
   var text = "Exact figures\n"
-  for at, rule in rules {
-    text.add("{stand.rules[at].name}\n")
+  for at in shown {
+    rule = rules[at]
+    text.add("{advice.rules[at].name}\n")
     text.add("  empty seats: {rule.empty_seats.exact()}\n")
     if stand.boats.size > 1 {
       for boat, seats in rule.empty_seats_by_boat {
@@ -120,9 +130,9 @@ fn objections(stand: Stand, rules: [Figures]) -> Text {
 }
 
 fn recommendation(advice: Advice) -> Text {
-  claim result.starts_with("Recommended: {advice.stand.rules[advice.recommended].name}. ")
+  claim result.starts_with("Recommended: {advice.rules[advice.recommended].name}. ")
 
-  var text = "Recommended: {advice.stand.rules[advice.recommended].name}. "
+  var text = "Recommended: {advice.rules[advice.recommended].name}. "
   if advice.recommended == 0 {
     text.add("No acceptable rule leaves fewer empty seats.\n")
   } else {

@@ -70,6 +70,20 @@ test "each rule that's over the limit is named, with its own worst case" {
   ]
 }
 
+test "a found rule only joins the tables if it's recommended, and is never objected to" {
+  taxis = stand_of([(1, 0, 1), (2, 0, 1)], [(2, 0), (3, 0)])
+  allowed = Allowance { passes: 2, percent: 30 }
+  report = write(Advice(with_rules(taxis, [rule_of(4)], allowed, search_window: 3)), false)
+  found = "found: window 2, first, max_people 1, max_passes 1"
+  for heading in ["Per boat", "Empty seats on each boat", "Chance of being passed"] {
+    rows = section(report, heading)
+    expect rows.size == 4 and rows[2].starts_with("rule 1 ") and rows[3].starts_with(found)
+  }
+
+  expect report.count("Not acceptable") == 1 and report.contains("Not acceptable: rule 1. ")
+  expect report.contains("\nRecommended: {found}. It fills ")
+}
+
 test "the exact column is left out once any one of its fractions is over 24 characters" {
   var widest_seen = Set<Int>(), share = 2
   while share < 1_000_000 {

@@ -1,0 +1,84 @@
+import ./samples { UpToThree }
+
+// A rule that never passes the first kind of party, and passes the second as given.
+fn rule(empty_seats: Int, passes: Int, chance: Fraction) -> Figures {
+  Figures {
+    empty_seats: fraction.of(empty_seats),
+    empty_seats_by_boat: [fraction.of(empty_seats)],
+    seats_filled: fraction.of(0),
+    leaving_full: fraction.of(0),
+    spare_bags: fraction.of(0),
+    chance_passed: [fraction.of(0), chance],
+    most_passes: [0, passes],
+  }
+}
+
+fn strict() -> Figures { rule(4, 0, fraction.of(0)) }
+
+fn rows_of(limit: Limit, rules: [Figures], allowed: Allowance) -> List<(Int, Int)> {
+  limit.rows(rules, allowed).map(row => (Int(row.value), Int(row.rule)))
+}
+
+test "a chance first shows at the limit that it's within, even past the operator's own" {
+  rules = [
+    strict(),
+    rule(0, 1, fraction.of(1)),
+    rule(1, 1, fraction.of(28_091, 100_000)),
+    rule(2, 1, fraction.of(1, 8)),
+    rule(3, 1, fraction.of(1, 1_000_000_000)),
+  ]
+  expect rows_of(:chance, rules, Allowance { passes: 1, percent: 1 })
+    == [(0, 0), (1, 4), (1_250, 3), (2_810, 2), (10_000, 1)]
+}
+
+test "each table keeps the other limit, and the one on passes stops at the operator's" {
+  (tenth, half) = (fraction.of(1, 10), fraction.of(1, 2))
+  rules = [strict(), rule(0, 3, tenth), rule(1, 1, half), rule(2, 2, tenth)]
+  allowed = Allowance { passes: 2, percent: 10 }
+  expect rows_of(:passes, rules, allowed) == [(0, 0), (2, 3)]
+  expect rows_of(:chance, rules, allowed) == [(0, 0), (1_000, 3), (5_000, 2)]
+}
+
+test "a rule that only wins a tie gets no row" {
+  rules = [strict(), rule(1, 1, fraction.of(1, 2)), rule(1, 2, fraction.of(1, 10))]
+  expect rows_of(:chance, rules, Allowance { passes: 2, percent: none }) == [(0, 0), (1_000, 2)]
+}
+
+test "the highest limit on passes isn't counted up to" {
+  most = Int.max_value()
+  rules = [strict(), rule(1, most, fraction.of(1, 2))]
+  expect rows_of(:passes, rules, Allowance { passes: most, percent: none }) == [(0, 0), (most, 1)]
+}
+
+// A chance is in halves of 0.01%, so that many are on a limit, and many are between two.
+type Halves = Int where 0 <= it <= 12
+data SampleRule { empty_seats: UpToThree, passes: UpToThree, chances: (Halves, Halves) }
+
+test "the rows are what going through every limit gives" (
+  drawn: List<SampleRule>,
+  passes: UpToThree,
+  hundredths: UpToThree?,
+  limit: Limit,
+) {
+  rules = [strict()] + drawn.map(sample => Figures {
+    ..rule(sample.empty_seats, sample.passes, fraction.of(0)),
+    chance_passed: [fraction.of(sample.chances.0, 20_000), fraction.of(sample.chances.1, 20_000)],
+  })
+
+  allowed = Allowance { passes, percent: hundredths.map(units => Hundredths.units(units)) }
+
+  var expected = List<(Int, Int)>()
+  for value in 0..=if limit == :passes { Int(passes) } else { 7 } {
+    var own = copy allowed
+    if limit == :passes { own.passes = value } else { own.percent = Hundredths.units(value) }
+    best = choice.best(rules, own) else panic("strict order passes nobody")
+    if expected.last() is some((_, above))
+        and not rules[best].empty_seats.is_less_than(rules[above].empty_seats) {
+      continue
+    }
+
+    expected.push((value, best))
+  }
+
+  expect rows_of(limit, rules, allowed) == expected
+}

@@ -5,7 +5,8 @@ import ./advice { Advice }
 import ./choice
 import ./figures { Figures }
 import ./fraction { Fraction }
-import ./stand { Percent, Stand }
+import ./stand { Hundredths, Percent, Stand }
+import ./tradeoff { Limit, Row }
 
 // A longer fraction is only printed on request, since it can run to thousands of digits.
 const max_fraction_width = 24
@@ -25,6 +26,16 @@ pub fn write(advice: Advice, is_exact: Bool) -> Text {
   var sections: List<Text> = [boats_table(advice, shown)]
   if stand.boats.size > 1 { sections.push(fleet_table(advice, shown)) }
   sections.push(passes_table(advice, shown))
+  if stand.search is not none {
+    for limit in Limit.all {
+      rows = limit.rows(rules, stand.allowed)
+      sections.push(limit_table(advice, limit, rows))
+
+      // A found rule that's named here has exact figures too.
+      for row in rows { shown.push_unique(row.rule) }
+    }
+  }
+
   sections.push(if is_exact { exact_figures(advice, shown) } else { rounding_note })
   sections.push(objections(stand, rules[..stand.rules.size]))
   sections.join("\n") + recommendation(advice)
@@ -90,6 +101,19 @@ fn passes_table(advice: Advice, shown: [Size]) -> Text {
       most = rules[at].most_passes[kind]
       if most == 0 { "never" } else { "{rules[at].chance_passed[kind].percent()} ({most})" }
     })
+  })
+}
+
+fn limit_table(advice: Advice, limit: Limit, rows: [Row]) -> Text {
+  values = Map.of(rows, row => (row.rule, row.value))
+  title = "Best rule for each limit on {limit.name}"
+  table_of_rules(advice, rows.map(row => row.rule), title, ["Limit", "Empty seats", "Gain"], at => {
+    value = match limit {
+      :passes => "{values[at]}"
+      :chance => "{Hundredths.units(values[at])}%"
+    }
+
+    [value, advice.figures[at].empty_seats.decimal(), seats_gained(advice.figures, at).decimal()]
   })
 }
 

@@ -84,6 +84,37 @@ test "a found rule only joins the tables if it's recommended, and is never objec
   expect report.contains("\nRecommended: {found}. It fills ")
 }
 
+type UpToWindowThree = Int where 1 <= it <= 3
+type UpToHundred = Int where 0 <= it <= 100
+
+fn Sample.advice(self, window: Int, allowed: Allowance) -> Advice {
+  Advice(with_rules(@stand(), [@rule()], allowed, search_window: window))
+}
+
+// The limit and the name are read from the report, as the operator would read them.
+test "making a row's limit my own gets that row's rule recommended" (
+  sample: Sample,
+  window: UpToWindowThree,
+  passes: OneToFour,
+  percent: UpToHundred?,
+) {
+  set_time_limit(120s)
+  allowed = Allowance { passes, percent: percent.map(whole => Hundredths(whole)) }
+  report = write(sample.advice(window, allowed), is_exact: false)
+  for row in section(report, "Best rule for each limit on {each("passes", "chance")}")[1..] {
+    words = row.words().list()
+    (name, limit) = (words[..words.size - 3].join(" "), words[words.size - 3])
+    var own = copy allowed
+    if limit.strip_suffix("%") is some(number) {
+      own.percent = Hundredths.read(number) else panic("it's a percentage")
+    } else {
+      own.passes = limit.to_int() else panic("it's a number of passes")
+    }
+
+    expect recommendation(sample.advice(window, own)).starts_with("Recommended: {name}. ")
+  }
+}
+
 test "the exact column is left out once any one of its fractions is over 24 characters" {
   var widest_seen = Set<Int>(), share = 2
   while share < 1_000_000 {

@@ -72,7 +72,7 @@ pub fn Advice.new(stand: Stand) -> Advice {
     figures.push(measure(stand, rule) catch _ { fail TooLarge { rule } })
   }
 
-  for found in search.find_rules(stand) {
+  for found in search.find_rules(stand, figures) {
     rules.push(found.rule)
     figures.push(found.figures)
   }

@@ -11,11 +11,16 @@
 import ./budget { Budget }
 import ./figures { Figures, measure_and_pay }
 import ./stand { Pick, Positive, Rule, Stand, found_prefix }
+import ./tradeoff { Workload }
 
 pub data Found { rule: Rule, figures: Figures }
 
 pub data TooLarge {
   largest_window: Positive?,  // of 2 or more, that a search could have and be solved
+}
+
+fn too_large_at(window: Positive) -> TooLarge {
+  TooLarge { largest_window: if window > 2 { window - 1 } else { none } }
 }
 
 pub fn TooLarge.message(self) -> Text {
@@ -28,18 +33,22 @@ pub fn TooLarge.message(self) -> Text {
   "the search is too large to solve: {remedy}"
 }
 
-// Returns the rules in the order that wins ties. The limits are for all of them together.
-pub fn find_rules(stand: Stand, limits: Budget = Budget()) -> List<Found> {
-  var found = List<Found>(), budget = limits
+// Returns the rules in the order that wins ties. The limits are for all of them together, and leave
+// enough to compare them with each other and with the listed rules.
+pub fn find_rules(stand: Stand, listed: [Figures], limits: Budget = Budget()) -> List<Found> {
+  var found = List<Found>(), budget = limits, comparing = Workload()
   search = stand.search else return found
+  for figures in listed { comparing.add(figures) }
+  if comparing.steps() > budget.steps { fail too_large_at(1) }
 
   // What a window costs doesn't depend on the ones after it, so a search that stopped at the last
   // one to be paid for would be solved.
   for window in 2..=search.window {
-    found.append(try_window(stand, window, edit budget) catch _ {
-      fail TooLarge { largest_window: if window > 2 { window - 1 } else { none } }
-    })
+    latest = try_window(stand, window, edit budget) catch _ { fail too_large_at(window) }
+    for tried in latest { comparing.add(tried.figures) }
+    if comparing.steps() > budget.steps { fail too_large_at(window) }
 
+    found.append(latest)
     if found.all(tried => tried.figures.most_passes.all(most => most == 0)) { break }
   }
 

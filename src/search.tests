@@ -1,12 +1,16 @@
 import ./figures { measure }
-import ./samples { Sample, UpToThree, stand_of, with_rules }
+import ./samples { Sample, UpToThree, rule_of, stand_of, with_rules }
 import ./stand { Allowance }
 
 fn searching(taxis: Stand, window: Int, passes: Int) -> Stand {
   with_rules(taxis, [], Allowance { passes, percent: none }, search_window: window)
 }
 
-fn names_found(taxis: Stand) -> List<Text> { find_rules(taxis).map(found => "{found.rule.name}") }
+fn search_of(taxis: Stand, limits: Budget = Budget()) -> List<Found> {
+  find_rules(taxis, [measure(taxis, taxis.rules[0]) catch _ { panic("it's small") }], limits)
+}
+
+fn names_found(taxis: Stand) -> List<Text> { search_of(taxis).map(found => "{found.rule.name}") }
 
 test "rules come in the order that wins ties, however the parties are listed" {
   taxis = stand_of([(4, 0, 1), (1, 0, 1), (4, 1, 1)], [(5, 1)])
@@ -23,7 +27,7 @@ test "rules come in the order that wins ties, however the parties are listed" {
 // With five seats, up to three solos step ahead of a four.
 test "max_passes goes no higher than the first that's never reached" {
   taxis = searching(stand_of([(1, 0, 1), (4, 0, 1)], [(5, 0)]), 2, passes: Int.max_value())
-  expect find_rules(taxis).filter_map(found => found.rule.max_passes).max() == 4
+  expect search_of(taxis).filter_map(found => found.rule.max_passes).max() == 4
 }
 
 test "nothing is tried without a search, with a window of 1, or if no pass is allowed" {
@@ -35,7 +39,7 @@ test "nothing is tried without a search, with a window of 1, or if no pass is al
 
 test "a huge search is solved if nobody could step ahead" {
   couples = stand_of([(2, 0, 1)], [(3, 0)])
-  found = find_rules(searching(couples, window: Int.max_value(), passes: Int.max_value()))
+  found = search_of(searching(couples, window: Int.max_value(), passes: Int.max_value()))
   expect found.all(tried => tried.rule.window == 2)
 }
 
@@ -47,7 +51,7 @@ test "a found rule has the same figures when it's listed" (
   passes: UpToThree,
 ) {
   set_time_limit(120s)
-  for found in find_rules(searching(sample.stand(), window, passes)) {
+  for found in search_of(searching(sample.stand(), window, passes)) {
     listed = with_rules(sample.stand(), [found.rule], Allowance { passes: 0, percent: 0 })
     expect measure(listed, listed.rules[1]) == found.figures
   }
@@ -62,24 +66,55 @@ test "a refusal names the largest window that would be solved" (
 ) {
   set_time_limit(120s)
   limits = each(Budget(steps: allowed * 300_000), Budget(bytes: allowed * 2_000))
-  _ = find_rules(searching(sample.stand(), Int.max_value(), passes), limits) catch refusal {
+  _ = search_of(searching(sample.stand(), Int.max_value(), passes), limits) catch refusal {
     if refusal.largest_window is some(window) {
       largest = searching(sample.stand(), window, passes)
       expect window >= 2
-      expect find_rules(largest, limits) == find_rules(largest)
+      expect search_of(largest, limits) == search_of(largest)
     }
 
     next = searching(sample.stand(), (refusal.largest_window else 1) + 1, passes)
-    expect find_rules(next, limits) fails TooLarge { .. }
+    expect search_of(next, limits) fails TooLarge { .. }
     return
   }
+}
+
+type UpToHundred = Int where 0 <= it <= 100
+
+test "a search that's solved is still solved with a lower limit on passes, or any on chance" (
+  sample: Sample,
+  passes: UpToThree,
+  percent: UpToHundred,
+  allowed: Allowed,
+) {
+  set_time_limit(120s)
+  limits = Budget(steps: allowed * 600_000)
+  _ = search_of(searching(sample.stand(), window: 3, passes: 3), limits) catch _ { return }
+  own = Allowance { passes, percent: stand.Hundredths(percent) }
+  expect search_of(with_rules(sample.stand(), [], own, search_window: 3), limits) succeeds
 }
 
 test "the limit is on all of the rules together" {
   taxis = searching(stand_of([(1, 0, 1), (2, 0, 1)], [(2, 0)]), window: 10, passes: 1)
   limits = each(Budget(steps: 3_000_000), Budget(bytes: 30_000))
-  expect find_rules(taxis, limits) fails TooLarge { .. }
-  for found in find_rules(taxis) { expect measure(taxis, found.rule, limits) succeeds }
+  expect search_of(taxis, limits) fails TooLarge { .. }
+  for found in search_of(taxis) { expect measure(taxis, found.rule, limits) succeeds }
+}
+
+test "comparing the listed rules counts toward the limit, even with a window of 1" {
+  taxis = searching(stand_of([(1, 0, 1), (2, 0, 1)], [(2, 0)]), each(1, 2), passes: 1)
+  listed = List.filled_by(150, i => measure(taxis, rule_of(1 + i)))
+  limits = Budget(steps: 10_000_000)
+  expect find_rules(taxis, listed[..10], limits) succeeds
+  expect find_rules(taxis, listed, limits) fails TooLarge { largest_window: none }
+}
+
+test "comparing the found rules counts toward the limit" {
+  taxis = searching(stand_of([(1, 0, 1), (2, 0, 1)], [(2, 0)]), window: 20, passes: 1)
+  var left = Budget()
+  for window in 2..=20 { _ = try_window(taxis, window, edit left) }
+  limits = Budget(steps: Budget().steps - left.steps)
+  expect search_of(taxis, limits) fails TooLarge { largest_window: 19 }
 }
 
 test "a refusal only names a window if there's one to name" {

@@ -118,3 +118,27 @@ fn lowest_to_beat(chosen: Figures, rules: [Figures], lowest: [Count?]) -> Count?
 
   least
 }
+
+// What it takes to choose a rule and to fill both tables, which grows as rules are added. It
+// doesn't depend on the operator's limits, so making a row's limit their own can't get a search
+// refused.
+pub type Workload {
+  empty_seats: Set<Fraction> = Set(),  // A table has at most one row for each.
+  longest: Size = 0,
+  all_words: i128 = 0,
+  steps_to_judge: i128 = 0,
+}
+
+pub fn Workload.new() -> Workload { Workload {} }
+
+pub fn Workload.add(edit self, rule: Figures) {
+  @empty_seats.add(rule.empty_seats)
+  @longest = max(@longest, rule.empty_seats.words())
+  @all_words += rule.empty_seats.words()
+  @steps_to_judge += 200 + rule.chance_passed.sum(chance => 60 + 3 * chance.words())
+}
+
+// For each row, every rule is judged by the limits, and compared with another up to three times.
+pub fn Workload.steps(self) -> i128 {
+  (2 * @empty_seats.size + 1) * (@steps_to_judge + 6 * @all_words * @longest)
+}

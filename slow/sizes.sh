@@ -1,7 +1,7 @@
 #!/bin/sh
 # Grows each number that a stand has, until the stand is refused. Every run has to end, solved or
-# refused, within about a minute and 2 GB for each rule. It takes about ten minutes, and needs
-# GNU time:
+# refused, within about a minute and 2 GB for each rule. Then it gives searches an endless window,
+# and each has to end within the same. It takes about a quarter of an hour, and needs GNU time:
 #
 #     stet build -o tmp/water-taxis && PROGRAM=tmp/water-taxis slow/sizes.sh
 set -eu
@@ -73,3 +73,27 @@ grow long_shares 1000 100
 grow types 50 100
 grow boats 200 50
 grow unused_boats 10000 100
+
+# Takes a name, the parties and boats as `stand` does, and the limit on passes.
+search() {
+  stand "$2" "$3" '"window": 1' |
+    sed "s/{\"passes\": 1}/{\"passes\": $4}, \"search\": {\"window\": 1000000000}/" > "$dir/stand.json"
+  code=0
+  env time -q -f '%e %M' -o "$dir/used" timeout $max_seconds_per_rule \
+    "$PROGRAM" --exact "$dir/stand.json" > /dev/null 2> "$dir/err" || code=$?
+  read -r seconds kilobytes < "$dir/used"
+  echo "search, $1: exit code $code after $seconds s and $((kilobytes / 1000)) MB"
+  [ "$kilobytes" -le $max_kilobytes ] || exit 1
+  [ $code = 1 ] && grep -q 'the search is too large to solve' "$dir/err" || exit 1
+}
+
+search 'two passes' "$airport" 10,12 2
+search 'any passes' "$airport" 10,12 1000000
+search 'long line' "$pairs" 2,0 2
+search 'long waits' "$pairs" 3,0 1000000
+search 'many passes' '1,0,1 200,0,1' 200,0 1000000
+search 'long shares' '1,0,1000000000000000001 2,0,1000000000000000000' 2,0 1
+search seats "$pairs" 3000,0 2
+search types "$(mix 200)" 10,12 2
+search sizes "$(seq -f '%g,0,1' 60)" 60,0 1000000
+search boats "$airport" "$(repeat 100 10,12)" 2

@@ -73,6 +73,13 @@ pub fn Advice.new(stand: Stand) -> Advice {
   }
 
   for found in search.find_rules(stand, figures) {
+    invariant rules.size == figures.size and stand.rules.is_prefix_of(rules)
+    invariant every at, rule in stand.rules {
+      measure(stand, rule) returns own and figures[at] == own
+    }
+
+    invariant every at, rule in rules { figures[at].are_true_of(stand, rule) }
+
     rules.push(found.rule)
     figures.push(found.figures)
   }

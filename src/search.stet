@@ -15,6 +15,10 @@ import ./tradeoff { Workload }
 
 pub data Found { rule: Rule, figures: Figures }
 
+pub spec fn are_true(found: [Found], stand: Stand) -> Bool {
+  every tried in found { tried.figures.are_true_of(stand, tried.rule) }
+}
+
 pub data TooLarge {
   largest_window: Positive?,  // of 2 or more, that a search could have and be solved
 }
@@ -36,6 +40,8 @@ pub fn TooLarge.message(self) -> Text {
 // Returns the rules in the order that wins ties. The limits are for all of them together, and leave
 // enough to compare them with each other and with the listed rules.
 pub fn find_rules(stand: Stand, listed: [Figures], limits: Budget = Budget()) -> List<Found> {
+  claim if succeeds { are_true(result, stand) }
+
   var found = List<Found>(), budget = limits, comparing = Workload()
   search = stand.search else return found
   for figures in listed { comparing.add(figures) }
@@ -56,6 +62,8 @@ pub fn find_rules(stand: Stand, listed: [Figures], limits: Budget = Budget()) ->
 }
 
 fn try_window(stand: Stand, window: Positive, edit budget: Budget) -> List<Found> {
+  claim if succeeds { are_true(result, stand) }
+
   var sizes = stand.parties.map(party => party.people).sorted(), found = List<Found>()
   sizes.dedup()
   for pick in Pick.all {
@@ -74,6 +82,8 @@ fn try_each_max_passes(
   max_people: Positive,
   edit budget: Budget,
 ) -> List<Found> {
+  claim if succeeds { are_true(result, stand) }
+
   var found = List<Found>()
   for max_passes in 1..=stand.allowed.passes {
     name = "{found_prefix} window {window}, {pick.name}, max_people {max_people}, max_passes {max_passes}"
@@ -91,6 +101,10 @@ const steps_to_begin = 300_000
 
 // A rule's tables are gone once it's measured, so only its figures take room from the next rule.
 fn try_rule(stand: Stand, rule: Rule, edit budget: Budget) -> Found {
+  claim if succeeds {
+    result.rule == rule and result.figures.are_true_of(stand, rule)
+  }
+
   var left = copy budget
   figures = measure_and_pay(stand, rule, edit left)
   budget.spend(steps: steps_to_begin + budget.steps - left.steps, bytes: bytes_to_keep(figures))

@@ -158,14 +158,7 @@ pub fn Stand.new(description: Description) -> Stand {
     if first_repeat(names) is some(name) { fail Problem.repeated_name(name) }
   }
 
-  if search is not none {
-    for rule in description.rules {
-      if unicode.name_key(rule.name).starts_with(found_prefix) {
-        fail Problem.reserved_name(rule.name)
-      }
-    }
-  }
-
+  if first_reserved(description) is some(name) { fail Problem.reserved_name(name) }
   if parties.sum(party => i128(party.share)) > Int.max_value() { fail Problem.shares_overflow }
   Stand { parties, boats, rules, search, allowed }
 }
@@ -178,6 +171,17 @@ fn first_repeat(names: [Name]) -> Text? {
   var seen = Set<Text>()
   for name in names {
     if not seen.add(unicode.name_key(name)) { return name }
+  }
+
+  none
+}
+
+fn first_reserved(description: Description) -> Text? {
+  claim (result is not none) == description.has_reserved_name()
+
+  if description.search is none { return none }
+  for rule in description.rules {
+    if unicode.name_key(rule.name).starts_with(found_prefix) { return rule.name }
   }
 
   none

@@ -38,17 +38,18 @@ fn Limit.lowest_for(self, rule: Figures, allowed: Allowance) -> Count? {
   }
 
   if choice.objection(rule, @set_to(@highest(allowed), allowed)) is not none { return none }
-  var lowest: Count = 0
   match self {
-    :passes => for most in rule.most_passes { lowest = max(lowest, most) }
-    :chance => for chance in rule.chance_passed { lowest = max(lowest, round_up(chance)) }
+    :passes => rule.most_passes.max() else panic("there's a type of party")
+    :chance => rule.chance_passed.map(round_up).max() else panic("there's a type of party")
   }
-
-  lowest
 }
 
 // Returns the chance in hundredths of a percent.
-fn round_up(chance: Fraction) -> Int {
+fn round_up(chance: Fraction) -> Count {
+  claim every value: Count {
+    (result <= value) == (chance.numerator.value() * 10_000 <= value * chance.denominator.value())
+  }
+
   chance.numerator.mul_int(certain).div_rounded(chance.denominator, :ceiling)?.to_int()
     else panic("a chance is from 0 to 1")
 }
@@ -70,47 +71,101 @@ spec fn Limit.is_unbeaten_below(
   }
 }
 
+// Whether the row's rule is the one to recommend if the operator makes its value their own limit.
+spec fn Limit.recommends(self, row: Row, rules: [Figures], allowed: Allowance) -> Bool {
+  row.value <= @highest(allowed)
+    and row.rule < rules.size
+    and choice.is_best(rules[row.rule], rules, @set_to(row.value, allowed))
+    and choice.wins_ties(row.rule, rules, @set_to(row.value, allowed))
+}
+
+// Whether the second row buys something, and nothing can be bought between the two.
+spec fn Limit.is_next(self, above: Row, row: Row, rules: [Figures], allowed: Allowance) -> Bool {
+  above.rule < rules.size
+    and row.rule < rules.size
+    and above.value < row.value
+    and not rules[above.rule].empty_seats.is_at_most(rules[row.rule].empty_seats)
+    and @is_unbeaten_below(row.value, rules[above.rule], rules, allowed)
+}
+
 // Returns a row for 0, and one for each value at which the best rule beats the row before it.
 pub fn Limit.rows(self, rules: [Figures], allowed: Allowance) -> List<Row> {
   claim result.size > 0 and result[0].value == 0
-
-  // If the operator makes a row's value their own limit, its rule is the one to recommend.
-  claim every row in result {
-    row.value <= @highest(allowed)
-      and row.rule < rules.size
-      and choice.is_best(rules[row.rule], rules, @set_to(row.value, allowed))
-      and choice.wins_ties(row.rule, rules, @set_to(row.value, allowed))
-  }
-
-  // Each row buys something, and nothing more can be bought before the next row or after the last.
-  claim every i in 1..result.size {
-    result[i - 1].value < result[i].value
-      and not rules[result[i - 1].rule].empty_seats.is_at_most(rules[result[i].rule].empty_seats)
-      and @is_unbeaten_below(result[i].value, rules[result[i - 1].rule], rules, allowed)
-  }
-
-  claim @is_unbeaten_below(
-    @highest(allowed) + 1,
-    rules[result[result.size - 1].rule],
-    rules,
-    allowed,
-  )
+  claim every row in result { @recommends(row, rules, allowed) }
+  claim every i in 1..result.size { @is_next(result[i - 1], result[i], rules, allowed) }
+  claim result.last() is some(last)
+    and last.rule < rules.size
+    and @is_unbeaten_below(@highest(allowed) + 1, rules[last.rule], rules, allowed)
 
   lowest = rules.map(rule => @lowest_for(rule, allowed))
-  var rows = List<Row>(), value: Count = 0
+  var rows: List<Row> = [@row_at(0, rules, allowed)]
   loop {
-    best = choice.best(rules, @set_to(value, allowed)) else panic("strict order passes nobody")
-    rows.push(Row { value, rule: best })
-    value = lowest_to_beat(rules[best], rules, lowest) else return rows
+    invariant rows.size > 0 and rows[0].value == 0
+    invariant every row in rows { @recommends(row, rules, allowed) }
+    invariant every i in 1..rows.size { @is_next(rows[i - 1], rows[i], rules, allowed) }
+
+    above = rows[rows.size - 1]
+    value = lowest_to_beat(rules[above.rule], rules, lowest) else return rows
+    row = @row_at(value, rules, allowed)
+    prove @is_unbeaten_below(value, rules[above.rule], rules, allowed)
+    prove every at, rival in rules {
+      if lowest[at] == value and not rules[above.rule].empty_seats.is_at_most(rival.empty_seats) {
+        above.value < value
+          and not rules[above.rule].empty_seats.is_at_most(rules[row.rule].empty_seats)
+      }
+    } by {
+      prove is_acceptable(rival, @set_to(value, allowed))
+      prove not is_acceptable(rival, @set_to(above.value, allowed))
+      prove lowest[at] == @lowest_for(rival, allowed)
+      prove above.value <= @highest(allowed)
+      prove above.value < value
+      fraction.order_is_transitive(
+        rules[above.rule].empty_seats,
+        rules[row.rule].empty_seats,
+        rival.empty_seats,
+      )
+    }
+
+    prove @is_next(above, row, rules, allowed)
+    rows.push(row)
   }
+}
+
+fn Limit.row_at(self, value: Count, rules: [Figures], allowed: Allowance) -> Row {
+  claim result.value == value and @recommends(result, rules, allowed)
+
+  rule = choice.best(rules, @set_to(value, allowed)) else panic("strict order passes nobody")
+  Row { value, rule }
+}
+
+spec fn is_lowest_to_beat(
+  least: Count?,
+  chosen: Figures,
+  rules: [Figures],
+  lowest: [Count?],
+) -> Bool {
+  rules.size <= lowest.size
+    and every at, rule in rules {
+      if lowest[at] is some(value) and not chosen.empty_seats.is_at_most(rule.empty_seats) {
+        least is some(bound) and bound <= value
+      }
+    }
+    and if least is not none {
+      any at, rule in rules {
+        lowest[at] == least and not chosen.empty_seats.is_at_most(rule.empty_seats)
+      }
+    }
 }
 
 // Returns the lowest value that allows a rule which leaves fewer seats empty than the chosen one.
 fn lowest_to_beat(chosen: Figures, rules: [Figures], lowest: [Count?]) -> Count? {
   require lowest.size == rules.size
+  claim is_lowest_to_beat(result, chosen, rules, lowest)
 
   var least: Count? = none
   for at, rule in rules {
+    invariant is_lowest_to_beat(least, chosen, rules[..at], lowest)
+
     value = lowest[at] else continue
     if least is some(so_far) and so_far <= value { continue }
     if rule.empty_seats.is_less_than(chosen.empty_seats) { least = value }

@@ -2,7 +2,7 @@
 import ./choice
 import ./figures { Figures, measure }
 import ./lines { Line, is_worst_case, scene_after }
-import ./search
+import ./search { Found }
 import ./stand { Count, Rule, Stand, strict_order }
 
 // Whether every line is served under this rule, and nobody in it, boarded or still waiting, sees
@@ -17,6 +17,13 @@ pub spec fn passes_nobody_too_often(stand: Stand, rule: Rule) -> Bool {
   }
 }
 
+// Whether these are all of the rules and figures from that position on.
+spec fn are_last(found: [Found], start: Size, rules: [Rule], figures: [Figures]) -> Bool {
+  rules.size == start + found.size and figures.size == rules.size and every i, tried in found {
+    rules[start + i] == tried.rule and figures[start + i] == tried.figures
+  }
+}
+
 pub type Advice {
   pub readonly stand: Stand,
   pub readonly rules: List<Rule>,  // the stand's, from strict order on, and then the found ones
@@ -25,6 +32,9 @@ pub type Advice {
 }
   claim @recommended < @figures.size and @figures.size == @rules.size
   claim @stand.rules.is_prefix_of(@rules)
+  // Every rule that the search found is among them.
+  claim search.find_rules(@stand, @figures[..@stand.rules.size]) returns found
+    and are_last(found, @stand.rules.size, @rules, @figures)
   // Under the recommended rule, nobody can be passed more often than the operator allows.
   claim passes_nobody_too_often(@stand, @rules[@recommended])
   // Each rule has its own figures, and a rule is only over the limit on passes if some line is.
@@ -72,7 +82,11 @@ pub fn Advice.new(stand: Stand) -> Advice {
     figures.push(measure(stand, rule) catch _ { fail TooLarge { rule } })
   }
 
-  for found in search.find_rules(stand, figures) {
+  spec listed = figures
+  found = search.find_rules(stand, figures)
+  for done, tried in found {
+    invariant are_last(found[..done], stand.rules.size, rules, figures)
+    invariant figures[..stand.rules.size] == listed
     invariant rules.size == figures.size and stand.rules.is_prefix_of(rules)
     invariant every at, rule in stand.rules {
       measure(stand, rule) returns own and figures[at] == own
@@ -80,8 +94,8 @@ pub fn Advice.new(stand: Stand) -> Advice {
 
     invariant every at, rule in rules { figures[at].are_true_of(stand, rule) }
 
-    rules.push(found.rule)
-    figures.push(found.figures)
+    rules.push(tried.rule)
+    figures.push(tried.figures)
   }
 
   recommended = choice.best(figures, stand.allowed) else panic("strict order passes nobody")

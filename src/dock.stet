@@ -345,3 +345,25 @@ pub fn Dock.after(self, stand: Stand, rule: Rule, kind: Size) -> Arrival {
   events = dock.admit(stand, rule, kind)
   Arrival { dock, events }
 }
+
+// Whether the two rules let the same types of party step ahead, and of the same parties in this
+// line.
+spec fn Dock.allows_the_same(self, stand: Stand, one: Rule, other: Rule) -> Bool {
+  every party in stand.parties {
+    (if one.max_people is some(most) { party.people <= most })
+      == (if other.max_people is some(most) { party.people <= most })
+  }
+    and every waiting in @line {
+      (if one.max_passes is some(most) { waiting.passes < most })
+        == (if other.max_passes is some(most) { waiting.passes < most })
+    }
+}
+
+// This is why a search can leave out a `max_people` that's between two sizes of party, and a
+// `max_passes` above one that nobody reaches.
+pub proof fn unreached_numbers_change_no_move(stand: Stand, dock: Dock, one: Rule, other: Rule) {
+  require dock.is_sound(stand, one), dock.is_sound(stand, other)
+  require one.window == other.window, one.pick == other.pick
+  require dock.allows_the_same(stand, one, other)
+  claim dock.next_move(stand, one) == dock.next_move(stand, other)
+}

@@ -19,6 +19,48 @@ pub spec fn are_true(found: [Found], stand: Stand) -> Bool {
   every tried in found { tried.figures.are_true_of(stand, tried.rule) }
 }
 
+// Whether this is the rule with those numbers, or only has a lower `max_passes` that nobody
+// reaches.
+spec fn Found.stands_for(self, window: Int, pick: Pick, people: Int, passes: Int) -> Bool {
+  @rule.window == window
+    and @rule.pick == pick
+    and @rule.max_people is some(own_people)
+    and own_people == people
+    and @rule.max_passes is some(own)
+    and (own == passes or own < passes and every most in @figures.most_passes { most < own })
+}
+
+spec fn has_each_max_passes(
+  found: [Found],
+  stand: Stand,
+  window: Int,
+  pick: Pick,
+  people: Int,
+) -> Bool {
+  every passes in 1..=stand.allowed.passes {
+    any tried in found { tried.stands_for(window, pick, people, passes) }
+  }
+}
+
+spec fn has_window(found: [Found], stand: Stand, window: Int) -> Bool {
+  every party in stand.parties {
+    has_each_max_passes(found, stand, window, :first, party.people)
+      and has_each_max_passes(found, stand, window, :largest, party.people)
+  }
+}
+
+spec fn pass_nobody(found: [Found]) -> Bool {
+  every tried in found {
+    every most in tried.figures.most_passes { most == 0 }
+  }
+}
+
+proof fn more_rules_cover_as_much(found: [Found], more: [Found], stand: Stand, window: Int) {
+  claim if has_window(found, stand, window) or has_window(more, stand, window) {
+    has_window(found + more, stand, window)
+  }
+}
+
 pub data TooLarge {
   largest_window: Positive?,  // of 2 or more, that a search could have and be solved
 }
@@ -42,6 +84,15 @@ pub fn TooLarge.message(self) -> Text {
 pub fn find_rules(stand: Stand, listed: [Figures], limits: Budget = Budget()) -> List<Found> {
   claim if succeeds { are_true(result, stand) }
 
+  // Nothing is left out but what the top of this file lists, so a search is never cut short.
+  claim if succeeds and stand.search is some(search) {
+    every window in 2..=search.window {
+      has_window(result, stand, window) or window > 2 and pass_nobody(result)
+    }
+  }
+
+  claim if stand.search is none { succeeds and result.is_empty() }
+
   var found = List<Found>(), budget = limits, comparing = Workload()
   search = stand.search else return found
   for figures in listed { comparing.add(figures) }
@@ -50,9 +101,16 @@ pub fn find_rules(stand: Stand, listed: [Figures], limits: Budget = Budget()) ->
   // What a window costs doesn't depend on the ones after it, so a search that stopped at the last
   // one to be paid for would be solved.
   for window in 2..=search.window {
+    invariant are_true(found, stand)
+    invariant every done in 2..window { has_window(found, stand, done) }
+
     latest = try_window(stand, window, edit budget) catch _ { fail too_large_at(window) }
     for tried in latest { comparing.add(tried.figures) }
     if comparing.steps() > budget.steps { fail too_large_at(window) }
+
+    prove every done in 2..=window { has_window(found + latest, stand, done) } by {
+      more_rules_cover_as_much(found, latest, stand, done)
+    }
 
     found.append(latest)
     if found.all(tried => tried.figures.most_passes.all(most => most == 0)) { break }
@@ -62,12 +120,26 @@ pub fn find_rules(stand: Stand, listed: [Figures], limits: Budget = Budget()) ->
 }
 
 fn try_window(stand: Stand, window: Positive, edit budget: Budget) -> List<Found> {
-  claim if succeeds { are_true(result, stand) }
+  claim if succeeds {
+    are_true(result, stand) and has_window(result, stand, window)
+  }
 
   var sizes = stand.parties.map(party => party.people).sorted(), found = List<Found>()
   sizes.dedup()
-  for pick in Pick.all {
-    for max_people in sizes {
+  for done, pick in Pick.all {
+    invariant every earlier in Pick.all[..done] {
+      every people in sizes { has_each_max_passes(found, stand, window, earlier, people) }
+    }
+
+    for at, max_people in sizes {
+      invariant every earlier in Pick.all[..done] {
+        every people in sizes { has_each_max_passes(found, stand, window, earlier, people) }
+      }
+
+      invariant every people in sizes[..at] {
+        has_each_max_passes(found, stand, window, pick, people)
+      }
+
       found.append(try_each_max_passes(stand, window, pick, max_people, edit budget))
     }
   }
@@ -82,10 +154,17 @@ fn try_each_max_passes(
   max_people: Positive,
   edit budget: Budget,
 ) -> List<Found> {
-  claim if succeeds { are_true(result, stand) }
+  claim if succeeds {
+    are_true(result, stand) and has_each_max_passes(result, stand, window, pick, max_people)
+  }
 
   var found = List<Found>()
   for max_passes in 1..=stand.allowed.passes {
+    invariant found.size == max_passes - 1
+    invariant every passes in 1..max_passes {
+      found[passes - 1].stands_for(window, pick, max_people, passes)
+    }
+
     name = "{found_prefix} window {window}, {pick.name}, max_people {max_people}, max_passes {max_passes}"
     tried = try_rule(stand, Rule { name, window, max_people, max_passes, pick }, edit budget)
     is_reached = tried.figures.most_passes.any(most => most >= max_passes)

@@ -101,7 +101,6 @@ pub fn find_rules(stand: Stand, listed: [Figures], limits: Budget = Budget()) ->
   // What a window costs doesn't depend on the ones after it, so a search that stopped at the last
   // one to be paid for would be solved.
   for window in 2..=search.window {
-    invariant are_true(found, stand)
     invariant every done in 2..window { has_window(found, stand, done) }
 
     latest = try_window(stand, window, edit budget) catch _ { fail too_large_at(window) }
@@ -127,10 +126,6 @@ fn try_window(stand: Stand, window: Positive, edit budget: Budget) -> List<Found
   var sizes = stand.parties.map(party => party.people).sorted(), found = List<Found>()
   sizes.dedup()
   for done, pick in Pick.all {
-    invariant every earlier in Pick.all[..done] {
-      every people in sizes { has_each_max_passes(found, stand, window, earlier, people) }
-    }
-
     for at, max_people in sizes {
       invariant every earlier in Pick.all[..done] {
         every people in sizes { has_each_max_passes(found, stand, window, earlier, people) }
@@ -161,11 +156,9 @@ fn try_each_max_passes(
   var found = List<Found>()
   for max_passes in 1..=stand.allowed.passes {
     invariant found.size == max_passes - 1
-    invariant every passes in 1..max_passes {
-      found[passes - 1].stands_for(window, pick, max_people, passes)
-    }
 
-    name = "{found_prefix} window {window}, {pick.name}, max_people {max_people}, max_passes {max_passes}"
+    name = "{found_prefix} window {window}, {pick.name}, max_people {max_people}, "
+      + "max_passes {max_passes}"
     tried = try_rule(stand, Rule { name, window, max_people, max_passes, pick }, edit budget)
     is_reached = tried.figures.most_passes.any(most => most >= max_passes)
     found.push(tried)

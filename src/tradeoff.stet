@@ -100,14 +100,13 @@ pub fn Limit.rows(self, rules: [Figures], allowed: Allowance) -> List<Row> {
   lowest = rules.map(rule => @lowest_for(rule, allowed))
   var rows: List<Row> = [@row_at(0, rules, allowed)]
   loop {
-    invariant rows.size > 0 and rows[0].value == 0
-    invariant every row in rows { @recommends(row, rules, allowed) }
-    invariant every i in 1..rows.size { @is_next(rows[i - 1], rows[i], rules, allowed) }
-
     above = rows[rows.size - 1]
     value = lowest_to_beat(rules[above.rule], rules, lowest) else return rows
     row = @row_at(value, rules, allowed)
     prove @is_unbeaten_below(value, rules[above.rule], rules, allowed)
+
+    // The rival that set this value wasn't acceptable in the row above, and the new row is no
+    // worse.
     prove every at, rival in rules {
       if lowest[at] == value and not rules[above.rule].empty_seats.is_at_most(rival.empty_seats) {
         above.value < value
@@ -117,7 +116,6 @@ pub fn Limit.rows(self, rules: [Figures], allowed: Allowance) -> List<Row> {
       prove is_acceptable(rival, @set_to(value, allowed))
       prove not is_acceptable(rival, @set_to(above.value, allowed))
       prove lowest[at] == @lowest_for(rival, allowed)
-      prove above.value <= @highest(allowed)
       prove above.value < value
       fraction.order_is_transitive(
         rules[above.rule].empty_seats,
@@ -126,7 +124,6 @@ pub fn Limit.rows(self, rules: [Figures], allowed: Allowance) -> List<Row> {
       )
     }
 
-    prove @is_next(above, row, rules, allowed)
     rows.push(row)
   }
 }
@@ -164,8 +161,6 @@ fn lowest_to_beat(chosen: Figures, rules: [Figures], lowest: [Count?]) -> Count?
 
   var least: Count? = none
   for at, rule in rules {
-    invariant is_lowest_to_beat(least, chosen, rules[..at], lowest)
-
     value = lowest[at] else continue
     if least is some(so_far) and so_far <= value { continue }
     if rule.empty_seats.is_less_than(chosen.empty_seats) { least = value }

@@ -1,14 +1,16 @@
 # water-taxis
 
 Works out how full shared water taxis leave when parties can't be split, and what it gains and
-costs to call a party forward. You give it the mix of parties, the boats and some rules. For a line
-that never empties, it reports each rule's empty seats per boat and each type of party's chance of
-being passed over, and recommends the best rule that you'd accept. Nothing is simulated: it finds
-every state that the front of the line can be in, and solves for the long run in exact fractions.
+costs to call a party forward. You give it the mix of parties and the boats, and list some rules or
+have it search for them. For a line that never empties, it reports each rule's empty seats per boat
+and each type of party's chance of being passed over, and recommends the best rule that you'd
+accept. Nothing is simulated: it finds every state that the front of the line can be in, and solves
+for the long run in exact fractions.
 
     stet build -o tmp/water-taxis
     tmp/water-taxis examples/airport.json
     tmp/water-taxis --exact examples/airport.json    # also prints the fractions
+    tmp/water-taxis examples/search.json             # finds the rule for you
 
 ## The input
 
@@ -27,7 +29,7 @@ A JSON file, or `-` for standard input:
 ```
 
 A `share` is a whole number that says how often that type of party comes, such as a percentage or a
-count from a survey. Boats come in turn, in the order listed.
+count from a survey. Boats come in turn, in the order listed. `rules` may be left out.
 
 The party at the front boards whenever it fits. If it doesn't, the rule may call forward one that
 does. That passes over everyone ahead of it once, and the line moves up. The boat leaves when nobody
@@ -69,6 +71,42 @@ for luggage. The exit code is 1 if the description is rejected or too large to s
 command line or a file that can't be read, and 3 if the report couldn't be written. If its reader
 goes away, as with `| head`, it's 141.
 
+## Searching for the rule
+
+examples/search.json has the same parties and boat, and ends with this in place of `rules`:
+
+```json
+  "search": {"window": 3},
+  "allowed": {"passes": 1, "percent": 20}
+```
+
+That covers every rule that you could write with a window from 2 to 3: either `pick`, any
+`max_people` or none, and any `max_passes` or none. They compete with strict order and any rules
+that you list, under both of your limits. If a found rule is recommended, it's the last row of the
+tables above. Two more tables show what a stricter or a looser limit would do:
+
+```text
+Best rule for each limit on passes
+Rule                                                Limit  Empty seats    Gain
+strict order                                            0       0.2000  0.0000
+found: window 2, first, max_people 1, max_passes 1      1       0.0909  0.1091
+
+Best rule for each limit on chance
+Rule                                                 Limit  Empty seats    Gain
+strict order                                         0.00%       0.2000  0.0000
+found: window 2, first, max_people 1, max_passes 1  14.29%       0.0909  0.1091
+found: window 3, first, max_people 1, max_passes 1  26.67%       0.0435  0.1565
+
+Decimals are rounded from exact fractions, which --exact prints.
+
+Recommended: found: window 2, first, max_people 1, max_passes 1. It fills 0.1091 more seats per boat than strict order.
+```
+
+The first goes from 0 to your own `passes`, and keeps your `percent`. The second goes from 0.00% to
+100.00%, and keeps your `passes`. Each has a row for its first limit, and one for each limit at
+which the recommended rule leaves fewer empty seats than the row above. So a chance of 28.091% first
+shows at 28.10%. If you don't mind how often a party is passed, set `passes` to 1000000.
+
 ## The limits
 
 Each rule, including strict order, may take **40 billion steps** of work and **1.6 GB** of tables.
@@ -91,6 +129,21 @@ that are all alike only need to be listed once.
 | The same, with a window of 3 and `max_passes` at 2 | 500 boats, in 8 s | 700 |
 | Solos and couples, with a window of 2 | 25,000 seats, in 20 s | 50,000 |
 
+A search begins once strict order and the listed rules are solved. **The whole search** may then
+take **40 billion steps**, for all of its rules and for comparing them, and **1.6 GB** at any one
+time. So it too ends within about a minute and 2 GB, whatever its window. Over that, there's no
+report:
+
+```text
+water-taxis: the search is too large to solve: the largest search window that would be solved is 6
+```
+
+| Search | Solved | Refused |
+|-|-|-|
+| The airport example | A window of 6, in 5 s | 7 |
+| The same, with `passes` at 1000000 | A window of 4, in 3 s | 5 |
+| examples/search.json | A window of 279, in 8 s | 280 |
+
 ## What's proved, and what's only checked
 
 The proofs cover every run that finishes. They rely on the claims of Stet's own libraries. Those
@@ -111,13 +164,24 @@ not on the program's own counters.
   state*: a frequency for each state of the dock that one more party leaves unchanged. Merging
   states and reducing fractions change neither figure.
 - By those figures, the recommended rule is within both of the operator's limits, and no other that
-  is leaves fewer empty seats. Ties are broken as NOTES.md says.
+  was listed or tried, and is within them, leaves fewer empty seats. A tie goes to the milder worst
+  case, then to strict order, the listed rules in order and the found ones in the order tried.
+- A search that isn't refused tries each window, either `pick`, each size of party as `max_people`,
+  and each `max_passes` from 1 to the operator's limit. It only leaves out a `max_passes` above one
+  that nobody reaches, and the windows above 2 if none of the rules that it tried passes anybody.
+  All that's said here of a rule's worst case and figures holds for these rules too.
+- Two rules that only differ in numbers which make no difference to any type of party, or to anyone
+  who's waiting, make the same next move.
+- Of the rules that were listed or tried, each row that's worked out for a table of limits has the
+  best at its limit. It leaves fewer empty seats than the row above, and no limit before the next
+  row, or after the last, allows fewer still.
 - Once the JSON is read, a stand is accepted exactly when it has a party and a boat, each party fits
-  some boat, no name repeats within a list, no rule is named "strict order" and the shares fit in
-  63 bits. Any other is refused for a kind of reason that's true of it, and isn't solved.
+  some boat, no name repeats within a list, no rule is named "strict order" or, with a search,
+  begins with "found:", and the shares fit in 63 bits. Any other is refused for a kind of reason
+  that's true of it, and isn't solved.
 - An accepted stand is either solved in full, under every one of its rules, or refused as too large.
-  It's only refused for the first rule that runs out of steps or memory, and then nothing is printed
-  on standard output and the exit code is 1.
+  It's only refused for the first rule that runs out of steps or memory, or for its search once they
+  are all solved. Then nothing is printed on standard output, and the exit code is 1.
 - If the command line asks for a report and the exit code is 0, the stand was accepted, the report
   is printed, and its closing recommendation names the rule that was chosen.
 
@@ -129,8 +193,14 @@ nothing else.
 
 - That a run finishes without a panic. That includes the solver finding an answer, and strict order
   always being acceptable.
-- Which stands are within the limits, and that the counts keep up with the real time and memory.
-  slow/sizes.sh tries that at full size, and isn't part of `stet test`.
+- That no rule which a search leaves out is better than those it tries, and that it tries them in
+  the order that wins ties. The tests compare it with listing every rule. src/search.stet has the
+  reasons.
+- That a row's rule is recommended when the stand is run again with that limit, and that a found
+  rule has the same figures when it's listed.
+- That a refused search names the largest window that would be solved.
+- Which stands and searches are within the limits, and that the counts keep up with the real time
+  and memory. slow/sizes.sh tries that at full size, and isn't part of `stet test`.
 - That a chance that's over the limit is printed as a larger number, and a gain never as nothing.
 - That the built-in rule named "strict order" lets nobody step ahead.
 - That there's only one steady state, so that it's the long run however the day began.

@@ -23,6 +23,9 @@ examples=$(dirname "$0")/../examples
 expect_exit 0 "$PROGRAM" "$examples/airport.json"
 expect_text out 'Recommended: largest of 3. It fills 0.7533 more seats per boat than strict order.'
 
+expect_exit 0 "$PROGRAM" "$examples/search.json"
+expect_text out 'Recommended: found: window 2, first, max_people 1, max_passes 1. It fills 0.1091 '
+
 sed 's/"people": 6/"people": 11/' "$examples/airport.json" > too-large.json
 expect_exit 1 "$PROGRAM" too-large.json
 expect_text err 'no boat can carry the party "group"'

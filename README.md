@@ -170,8 +170,8 @@ not on the program's own counters.
   and each `max_passes` from 1 to the operator's limit. It only leaves out a `max_passes` above one
   that nobody reaches, and the windows above 2 if none of the rules that it tried passes anybody.
   All that's said here of a rule's worst case and figures holds for these rules too.
-- Two rules that only differ in numbers which make no difference to any type of party, or to anyone
-  who's waiting, make the same next move.
+- Changing `max_people` doesn't change the next move if the same types of party are within it. Nor
+  does raising or dropping a `max_passes` that nobody in the line has reached.
 - Of the rules that were listed or tried, each row that's worked out for a table of limits has the
   best at its limit. It leaves fewer empty seats than the row above, and no limit before the next
   row, or after the last, allows fewer still.

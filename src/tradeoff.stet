@@ -13,6 +13,9 @@ pub data Row { value: Count, rule: Size }
 const certain = 10_000
 
 fn Limit.highest(self, allowed: Allowance) -> Count {
+  // A table runs to the operator's own limit on passes, but past their own limit on chance.
+  claim result == if self is :passes { allowed.passes } else { 10_000 }
+
   match self {
     :passes => allowed.passes
     :chance => certain
@@ -22,6 +25,12 @@ fn Limit.highest(self, allowed: Allowance) -> Count {
 // What the operator would allow after making this value their own limit.
 pub fn Limit.set_to(self, value: Count, allowed: Allowance) -> Allowance {
   require value <= @highest(allowed)
+
+  // The other limit is kept.
+  claim match self {
+    :passes => result.passes == value and result.percent == allowed.percent
+    :chance => result.passes == allowed.passes and result.percent?.units == value
+  }
 
   match self {
     :passes => Allowance { ..allowed, passes: value }

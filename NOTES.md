@@ -8,18 +8,21 @@ None.
 
 1. My party boards one boat together, and nobody vanishes from the line.
 2. No boat leaves with more passengers or more luggage than its limit.
-3. Under the recommended rule, nobody can be passed over more often than the operator allows.
+3. Under the recommended rule, no party can be passed more often than the limit that applies to its
+   type: its own, or else the operator's.
 4. No acceptable rule leaves fewer empty seats than the recommended one. With a search, that covers
    every rule that I could write with a window up to the search's.
 5. A party that no boat can carry is rejected before anything is solved.
 6. The figures are exact for a line that never empties. They're rounded only to be printed.
-7. A chance that the report says is over my limit is printed as a larger number than that limit.
+7. A chance that the report says is over a limit is printed as a larger number than that limit.
 8. A stand is either solved exactly, under every one of its rules and for all of its search, or
    refused. No figure, worst case or recommendation comes from work that was cut short.
-9. A stand is refused as too large on every machine or on none. The limits never change the figures
-   or the recommended rule of one that's solved.
+9. A stand is refused as too large on every machine or on none. The limits on work never change the
+   figures or the recommended rule of one that's solved.
 10. If I make a row's limit my own, that row's rule is recommended.
 11. If I list a found rule myself, it has the same figures.
+12. A type's limits change which rules are acceptable, and never who boards under a rule, or its
+    figures.
 
 ## Other rules that a user would notice
 
@@ -43,8 +46,9 @@ None.
   sign even if it rounds to zero.
 - The "Exactly" column is left out if any of its fractions has more than 24 characters.
 - A listed rule that isn't acceptable is still measured. Its reason names the first type of party
-  that's over the limit, and the limit on passes is looked at before the one on chance. A found rule
-  is never called "Not acceptable".
+  that's over a limit, and gives the limit that applies to that type. Passes are looked at for all
+  types before chances. A found rule is never called "Not acceptable".
+- The tables of limits only vary the operator's limits. A type's own numbers hold in every row.
 - With `--exact`, each found rule that the report names gets one block, after the listed rules, in
   the order first named.
 - A chance is compared with the limit exactly. Where it's given as a reason, it has the fewest
@@ -59,6 +63,8 @@ None.
   recommended.
 - The search comes after the listed rules, and has one limit for all of its work. Its refusal names
   the largest search window of 2 or more that would be solved, if there is one.
-- A search is solved whatever its window if `passes` is 0, or if nobody could ever step ahead.
+- A search is solved whatever its window if every type is held to 0 passes, or if nobody could ever
+  step ahead.
 - An unknown field in the input is an error, so that a misspelled limit isn't ignored.
+- In a type's `allowed`, a number that's `null` is left out, so the type is held to the operator's.
 - A share is at least 1, and the shares have to add up to less than 2^63.

@@ -14,7 +14,13 @@ fn is_printable(name: Str) -> Bool {
 }
 
 // A type of party. Its share is how often it comes, compared with the other types' shares.
-pub data Party is Json { name: Name, people: Positive, bags: Count, share: Positive }
+pub data Party is Json {
+  name: Name,
+  people: Positive,
+  bags: Count,
+  share: Positive,
+  allowed: OwnAllowance = OwnAllowance {},
+}
 
 pub data Boat is Json { name: Name, seats: Positive, bags: Count }
 
@@ -35,6 +41,9 @@ pub data Allowance is Json {
   passes: Count,      // the most times that any one party may be passed over
   percent: Percent?,  // the highest chance of being passed over that any type of party may have
 }
+
+// Each number that's given takes the place of the operator's, for one type of party.
+pub data OwnAllowance is Json { passes: Count? = none, percent: Percent? = none }
 
 // Asks for every rule to be tried, with a window up to this one.
 pub data Search is Json { window: Positive }

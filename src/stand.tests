@@ -111,6 +111,38 @@ test "a number out of range or a misspelled limit is rejected, with its place" {
   expect (refusal(`"window": 2`, `"window": 2, "max_pases": 1`) else "").contains("max_pases")
 }
 
+// The example's party, with this as its `allowed`.
+fn share_and_own(allowed: Str) -> Text { `"share": 1, "allowed": ` + allowed }
+
+test "a type of party may have either limit of its own, both or neither" {
+  (allowed, expected) = each(
+    (`{"passes": 5, "percent": 50.25}`, OwnAllowance { passes: 5, percent: 50.25 }),
+    (`{"passes": 0}`, OwnAllowance { passes: 0 }),
+    (`{"percent": 0}`, OwnAllowance { percent: 0 }),
+    (`{"passes": null, "percent": null}`, OwnAllowance {}),
+    (`{}`, read(example).parties[0].allowed),
+  )
+  expect read(example.replace(`"share": 1`, share_and_own(allowed))).parties[0].allowed == expected
+}
+
+test "a type's own limits are checked as the operator's are" {
+  expect refusal(`"share": 1`, share_and_own(`{"passes": -1}`))
+    == `"parties[0].allowed.passes": can't be negative`
+  expect refusal(`"share": 1`, share_and_own(each(`{"percent": 100.01}`, `{"percent": -1}`)))
+    == `"parties[0].allowed.percent": must be from 0 to 100`
+}
+
+test "a type's own limit can't be misspelled, too fine or given twice" {
+  wrong =
+    each(`{"pases": 1}`, `{"passes": 1.5}`, `{"percent": 1.555}`, `{"passes": 1, "passes": 9}`)
+  expect (refusal(`"share": 1`, share_and_own(wrong)) else "").starts_with(`"parties[0].allowed`)
+}
+
+test "the operator's limit on passes is needed even if each type has its own" {
+  own = example.replace(`"share": 1`, share_and_own(`{"passes": 5}`))
+  expect read(own.replace(`"passes": 1,`, "")) fails json.Error { .. }
+}
+
 test "a name can't be blank, or break the report's lines" {
   expect refusal(`"taxi"`, each(`" "`, `"a\nb"`, `"\u001b[2J"`))
     == `"boats[0].name": can't be blank or have control characters`

@@ -6,12 +6,13 @@ import ./search { Found }
 import ./stand { Count, Rule, Stand, strict_order }
 
 // Whether every line is served under this rule, and nobody in it, boarded or still waiting, sees
-// more parties step ahead than the operator allows.
+// more parties step ahead than its type's own limit, or the operator's if the type has none.
 pub spec fn passes_nobody_too_often(stand: Stand, rule: Rule) -> Bool {
   every line: Line {
     if line.is_for(stand) {
-      scene_after(stand, rule, line.kinds) is some(scene) and every ticket in 0..line.kinds.size {
-        scene.day.times_passed(ticket) <= stand.allowed.passes
+      scene_after(stand, rule, line.kinds) is some(scene) and every ticket, kind in line.kinds {
+        scene.day.times_passed(ticket)
+          <= (stand.parties[kind].allowed.passes else stand.allowed.general.passes)
       }
     }
   }
@@ -35,14 +36,14 @@ pub type Advice {
   // Every rule that the search found is among them.
   claim search.find_rules(@stand, @figures[..@stand.rules.size]) returns found
     and are_last(found, @stand.rules.size, @rules, @figures)
-  // Under the recommended rule, nobody can be passed more often than the operator allows.
+  // Under the recommended rule, nobody can be passed more often than their type's limit.
   claim passes_nobody_too_often(@stand, @rules[@recommended])
   // Each rule has its own figures, and a rule is only over the limit on passes if some line is.
   claim every at, rule in @stand.rules { measure(@stand, rule) returns own and @figures[at] == own }
   claim every at, rule in @rules { @figures[at].are_true_of(@stand, rule) }
   claim every at, rule in @rules {
     passes_nobody_too_often(@stand, rule)
-      == @figures[at].most_passes.all(most => most <= @stand.allowed.passes)
+      == choice.are_few_enough(@figures[at].most_passes, @stand.allowed)
   }
   // It's acceptable, and no acceptable rule leaves fewer empty seats.
   claim choice.is_best(@figures[@recommended], @figures, @stand.allowed)
@@ -101,7 +102,7 @@ pub fn Advice.new(stand: Stand) -> Advice {
   recommended = choice.best(figures, stand.allowed) else panic("strict order passes nobody")
   prove every at, rule in rules {
     passes_nobody_too_often(stand, rule)
-      == figures[at].most_passes.all(most => most <= stand.allowed.passes)
+      == choice.are_few_enough(figures[at].most_passes, stand.allowed)
   } by {
     worst_case_decides(stand, rule, figures[at].most_passes)
   }
@@ -111,11 +112,11 @@ pub fn Advice.new(stand: Stand) -> Advice {
 
 proof fn worst_case_decides(stand: Stand, rule: Rule, most_passes: [Count]) {
   require is_worst_case(stand, rule, most_passes)
-  claim if most_passes.all(most => most <= stand.allowed.passes) {
+  claim if choice.are_few_enough(most_passes, stand.allowed) {
     passes_nobody_too_often(stand, rule)
   }
 
   claim if passes_nobody_too_often(stand, rule) {
-    most_passes.all(most => most <= stand.allowed.passes)
+    choice.are_few_enough(most_passes, stand.allowed)
   }
 }

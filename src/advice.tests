@@ -1,5 +1,7 @@
 import ./model
-import ./samples { Sample, UpToThree, rule_of, stand_of, with_rules }
+import ./samples {
+  Sample, SampleOwn, UpToHundred, UpToThree, rule_of, stand_of, with_own, with_rules,
+}
 import ./stand { Allowance }
 
 // With five seats, up to three solos step ahead of a four.
@@ -11,30 +13,33 @@ test "the recommended rule is the fullest that the limit allows, wherever it's l
   expect advice.stand.rules[advice.recommended].name == expected
 }
 
-type UpToHundred = Int where 0 <= it <= 100
-
 test "the model finds no better rule within the limits" (
   sample: Sample,
   passes: UpToThree,
   percent: UpToHundred,
+  own: SampleOwn,
 ) {
   set_time_limit(120s)
   rules = [sample.rule(), rule_of(2), rule_of(2, max_passes: 1)]
-  taxis =
-    with_rules(sample.stand(), rules, Allowance { passes, percent: stand.Hundredths(percent) })
+  allowed = Allowance { passes, percent: stand.Hundredths(percent) }
+  taxis = with_own(with_rules(sample.stand(), rules, allowed), own.list())
   estimates = taxis.rules.map(rule => model.estimate(taxis, rule))
   chosen = estimates[Advice(taxis).recommended]
 
   // The model's floats can't tell which side of a limit a chance is on, if it's this close.
-  (limit, error) = (F64(percent) / 100.0, 1e-8)
-  expect chosen.most_passes.all(most => most <= passes)
-  expect chosen.chance_passed.all(chance => chance < limit + error)
+  error = 1e-8
+  expect chosen.is_acceptable(taxis, slack: error)
   for other in estimates {
-    if other.most_passes.all(most => most <= passes)
-        and other.chance_passed.all(chance => chance == 0.0 or chance < limit - error) {
+    if other.is_acceptable(taxis, slack: -error) {
       expect chosen.empty_seats < other.empty_seats + error
     }
   }
+}
+
+test "a type's limits change no rule's figures" (sample: Sample, own: SampleOwn) {
+  set_time_limit(120s)
+  taxis = with_rules(sample.stand(), [sample.rule()], Allowance { passes: 1, percent: none })
+  expect Advice(with_own(taxis, own.list())).figures == Advice(taxis).figures
 }
 
 type UpToWindowThree = Int where 1 <= it <= 3

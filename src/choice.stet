@@ -1,7 +1,7 @@
 // Choosing the best rule that the operator allows.
 import ./figures { Figures }
 import ./fraction { Fraction }
-import ./stand { Allowance, Percent }
+import ./stand { Allowances, Count, Percent }
 
 // Each case names the first kind of party that a rule treats worse than is allowed.
 pub type Objection = too_many_passes(Size) | too_likely(Size)
@@ -10,37 +10,50 @@ spec fn is_within(chance: Fraction, percent: Percent) -> Bool {
   chance.numerator.value() * 10_000 <= percent.units * chance.denominator.value()
 }
 
-pub spec fn is_acceptable(figures: Figures, allowed: Allowance) -> Bool {
-  figures.most_passes.all(passes => passes <= allowed.passes)
-    and if allowed.percent is some(percent) {
-      every chance in figures.chance_passed { is_within(chance, percent) }
-    }
+// Whether each of these worst cases is within the limit that applies to its kind.
+pub spec fn are_few_enough(most_passes: [Count], allowed: Allowances) -> Bool {
+  most_passes.size <= allowed.own.size
+    and every kind, most in most_passes { most <= allowed.for_kind(kind).passes }
 }
 
-pub fn objection(figures: Figures, allowed: Allowance) -> Objection? {
+spec fn are_rare_enough(chances: [Fraction], allowed: Allowances) -> Bool {
+  chances.size <= allowed.own.size and every kind, chance in chances {
+    if allowed.for_kind(kind).percent is some(percent) { is_within(chance, percent) }
+  }
+}
+
+pub spec fn is_acceptable(figures: Figures, allowed: Allowances) -> Bool {
+  are_few_enough(figures.most_passes, allowed) and are_rare_enough(figures.chance_passed, allowed)
+}
+
+pub fn objection(figures: Figures, allowed: Allowances) -> Objection? {
   claim (result is none) == is_acceptable(figures, allowed)
 
-  // It names the first kind that's over a limit, and looks at passes before chances.
+  // It names the first kind that's over its limit, and looks at all passes before any chance.
   claim if result is some(:too_many_passes(kind)) {
     kind < figures.most_passes.size
-      and figures.most_passes[kind] > allowed.passes
-      and figures.most_passes[..kind].all(passes => passes <= allowed.passes)
+      and figures.most_passes[kind] > allowed.for_kind(kind).passes
+      and are_few_enough(figures.most_passes[..kind], allowed)
   }
 
   claim if result is some(:too_likely(kind)) {
-    figures.most_passes.all(passes => passes <= allowed.passes)
-      and allowed.percent is some(percent)
+    are_few_enough(figures.most_passes, allowed)
       and kind < figures.chance_passed.size
+      and allowed.for_kind(kind).percent is some(percent)
       and not is_within(figures.chance_passed[kind], percent)
-      and every chance in figures.chance_passed[..kind] { is_within(chance, percent) }
+      and are_rare_enough(figures.chance_passed[..kind], allowed)
   }
 
-  if figures.most_passes.find_where(passes => passes > allowed.passes) is some(kind) {
-    return :too_many_passes(kind)
+  for kind, most in figures.most_passes {
+    if most > allowed.for_kind(kind).passes { return :too_many_passes(kind) }
   }
 
-  limit = try allowed.percent
-  :too_likely(try figures.chance_passed.find_where(chance => is_over(chance, limit)))
+  for kind, chance in figures.chance_passed {
+    limit = allowed.for_kind(kind).percent else continue
+    if is_over(chance, limit) { return :too_likely(kind) }
+  }
+
+  none
 }
 
 fn is_over(chance: Fraction, limit: Percent) -> Bool {
@@ -62,7 +75,7 @@ fn is_better(one: Figures, other: Figures) -> Bool {
   worst_passes(one) < worst_passes(other)
 }
 
-pub spec fn is_best(chosen: Figures, rules: [Figures], allowed: Allowance) -> Bool {
+pub spec fn is_best(chosen: Figures, rules: [Figures], allowed: Allowances) -> Bool {
   is_acceptable(chosen, allowed) and every other in rules {
     if is_acceptable(other, allowed) { chosen.empty_seats.is_at_most(other.empty_seats) }
   }
@@ -77,7 +90,7 @@ spec fn is_milder(one: Figures, other: Figures) -> Bool {
 
 // Of the acceptable rules that leave as few seats empty, none is milder than the one at this
 // position, and it's milder than those that are listed before it.
-pub spec fn wins_ties(chosen: Size, rules: [Figures], allowed: Allowance) -> Bool {
+pub spec fn wins_ties(chosen: Size, rules: [Figures], allowed: Allowances) -> Bool {
   chosen < rules.size and every at, other in rules {
     if is_acceptable(other, allowed) and other.empty_seats.is_at_most(rules[chosen].empty_seats) {
       if at < chosen {
@@ -90,7 +103,7 @@ pub spec fn wins_ties(chosen: Size, rules: [Figures], allowed: Allowance) -> Boo
 }
 
 // Returns the position of the best acceptable rule, or the earliest if several are as good.
-pub fn best(rules: [Figures], allowed: Allowance) -> Size? {
+pub fn best(rules: [Figures], allowed: Allowances) -> Size? {
   claim (result is none) == rules.all(rule => not is_acceptable(rule, allowed))
   claim if result is some(at) { at < rules.size and is_best(rules[at], rules, allowed) }
   claim if result is some(at) { wins_ties(at, rules, allowed) }

@@ -1,3 +1,6 @@
+import ./samples { for_two }
+import ./stand { Allowance, OwnAllowance }
+
 // A rule that never passes the first kind of party, and passes the second as given.
 fn rule(empty_seats: Fraction, passes: Int, chance: Fraction = fraction.of(1, 8)) -> Figures {
   Figures {
@@ -11,14 +14,14 @@ fn rule(empty_seats: Fraction, passes: Int, chance: Fraction = fraction.of(1, 8)
   }
 }
 
-const two_passes = Allowance { passes: 2, percent: none }
+const two_passes = for_two(Allowance { passes: 2, percent: none })
 
 test "a rule may reach a limit, but not go over it" {
   one = fraction.of(1)
   expect objection(rule(one, 2), two_passes) is none
   expect objection(rule(one, 3), two_passes) == :too_many_passes(1)
 
-  an_eighth = Allowance { passes: 2, percent: 12.5 }
+  an_eighth = for_two(Allowance { passes: 2, percent: 12.5 })
   expect objection(rule(one, 2), an_eighth) is none
   expect objection(rule(one, 2, fraction.of(1_000_000_001, 8_000_000_000)), an_eighth)
     == :too_likely(1)
@@ -48,7 +51,31 @@ test "a milder rule doesn't win if it leaves more seats empty" {
 test "the first kind that's over is named, and passes come before chances" {
   half = fraction.of(1, 2)
   both = Figures { ..rule(half, 3), chance_passed: [half, half], most_passes: [3, 4] }
-  expect objection(both, Allowance { passes: 2, percent: 10 }) == :too_many_passes(0)
-  expect objection(both, Allowance { passes: 3, percent: 10 }) == :too_many_passes(1)
-  expect objection(both, Allowance { passes: 4, percent: 10 }) == :too_likely(0)
+  expect objection(both, for_two(Allowance { passes: 2, percent: 10 })) == :too_many_passes(0)
+  expect objection(both, for_two(Allowance { passes: 3, percent: 10 })) == :too_many_passes(1)
+  expect objection(both, for_two(Allowance { passes: 4, percent: 10 })) == :too_likely(0)
+}
+
+test "a type's own number applies, whether it's stricter or looser, and the other is kept" {
+  general = Allowance { passes: 2, percent: 20 }
+  (one, half) = (fraction.of(1), fraction.of(1, 2))
+  expect objection(rule(one, 2), for_two(general, OwnAllowance { passes: 1 }))
+    == :too_many_passes(1)
+  expect objection(rule(one, 3), for_two(general, OwnAllowance { passes: 3 })) is none
+  expect objection(rule(one, 3, half), for_two(general, OwnAllowance { passes: 3 }))
+    == :too_likely(1)
+
+  expect objection(rule(one, 2), for_two(general, OwnAllowance { percent: 12.49 }))
+    == :too_likely(1)
+  expect objection(rule(one, 2, half), for_two(general, OwnAllowance { percent: 50 })) is none
+  expect objection(rule(one, 3, half), for_two(general, OwnAllowance { percent: 50 }))
+    == :too_many_passes(1)
+}
+
+test "a later type's passes come before an earlier type's chance, under its own limit too" {
+  half = fraction.of(1, 2)
+  both = Figures { ..rule(half, 2), chance_passed: [half, half], most_passes: [2, 2] }
+  general = Allowance { passes: 2, percent: 10 }
+  expect objection(both, for_two(general, OwnAllowance { passes: 1 })) == :too_many_passes(1)
+  expect objection(both, for_two(general, OwnAllowance { percent: 50 })) == :too_likely(0)
 }

@@ -172,3 +172,19 @@ pub fn estimate(stand: Stand, rule: Rule) -> Estimate {
     most_passes,
   }
 }
+
+// Whether each type is within the limits that apply to it, with this added to each one on chance.
+pub fn Estimate.is_acceptable(self, stand: Stand, slack: F64) -> Bool {
+  for kind, party in stand.parties {
+    var limits = stand.allowed.general
+    if party.allowed.passes is some(passes) { limits.passes = passes }
+    if party.allowed.percent is some(percent) { limits.percent = percent }
+
+    if @most_passes[kind] > limits.passes { return false }
+    if limits.percent is some(percent) and @chance_passed[kind] > 0.0 {
+      if @chance_passed[kind] >= F64(percent.units) / 10_000.0 + slack { return false }
+    }
+  }
+
+  true
+}

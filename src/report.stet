@@ -173,11 +173,11 @@ fn reason(stand: Stand, rule: Figures, objection: choice.Objection) -> Text {
     :too_many_passes(kind) => {
       name = stand.parties[kind].name
       times = rule.most_passes[kind].with_noun("time", "times")
-      "\"{name}\" can be passed {times}, and the limit is {stand.allowed.passes}."
+      "\"{name}\" can be passed {times}, and the limit is {stand.allowed.for_kind(kind).passes}."
     }
     :too_likely(kind) => {
       name = stand.parties[kind].name
-      limit = stand.allowed.percent else panic("only a limit can be exceeded")
+      limit = stand.allowed.for_kind(kind).percent else panic("only a limit can be exceeded")
       chance = percent_above(rule.chance_passed[kind], limit)
       "\"{name}\" has a {chance} chance of being passed, which is over {limit}%."
     }

@@ -1,7 +1,10 @@
 // Small stands for the other tests, written by hand or generated.
 import ./budget { Budget }
 import ./pattern { Pattern }
-import ./stand { Allowance, Boat, Description, Party, Pick, Rule, Search, Stand }
+import ./stand {
+  Allowance, Allowances, Boat, Description, Hundredths, OwnAllowance, Party, Pick, Rule, Search,
+  Stand,
+}
 
 // Parties are (people, bags, share), and boats are (seats, bags).
 pub fn stand_of(parties: [(Int, Int, Int)], boats: [(Int, Int)]) -> Stand {
@@ -87,6 +90,38 @@ pub fn with_rules(
   }) catch _ {
     panic("the sample isn't a valid stand")
   }
+}
+
+// The same stand, but each type of party has these limits of its own. Any more are ignored.
+pub fn with_own(taxis: Stand, own: [OwnAllowance]) -> Stand {
+  Stand.new(Description {
+    parties: List.filled_by(taxis.parties.size, i => Party { ..taxis.parties[i], allowed: own[i] }),
+    boats: taxis.boats,
+    rules: taxis.rules[1..],
+    search: taxis.search,
+    allowed: taxis.allowed.general,
+  }) catch _ {
+    panic("the sample isn't a valid stand")
+  }
+}
+
+pub type UpToHundred = Int where 0 <= it <= 100
+pub data SampleAllowance { passes: UpToThree?, percent: UpToHundred? }
+
+// Generated limits for each of a sample's types of party. Often none of them has any.
+pub data SampleOwn { types: [SampleAllowance; 3]? }
+
+pub fn SampleOwn.list(self) -> List<OwnAllowance> {
+  types = @types else return List.filled(3, OwnAllowance {})
+  types.map(own => OwnAllowance {
+    passes: own.passes,
+    percent: own.percent.map(whole => Hundredths(whole)),
+  })
+}
+
+// The limits for two kinds of party, of which only the second may have its own.
+pub fn for_two(general: Allowance, second: OwnAllowance = OwnAllowance {}) -> Allowances {
+  Allowances { general, own: [OwnAllowance {}, second] }
 }
 
 pub fn merged(full: Pattern) -> Pattern {

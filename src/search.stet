@@ -37,7 +37,7 @@ spec fn has_each_max_passes(
   pick: Pick,
   people: Int,
 ) -> Bool {
-  every passes in 1..=stand.allowed.passes {
+  every passes in 1..=stand.allowed.general.passes {
     any tried in found { tried.stands_for(window, pick, people, passes) }
   }
 }
@@ -154,7 +154,7 @@ fn try_each_max_passes(
   }
 
   var found = List<Found>()
-  for max_passes in 1..=stand.allowed.passes {
+  for max_passes in 1..=stand.allowed.general.passes {
     invariant found.size == max_passes - 1
 
     name = "{found_prefix} window {window}, {pick.name}, max_people {max_people}, "

@@ -45,6 +45,20 @@ pub data Allowance is Json {
 // Each number that's given takes the place of the operator's, for one type of party.
 pub data OwnAllowance is Json { passes: Count? = none, percent: Percent? = none }
 
+// All of a stand's limits on being passed.
+pub data Allowances {
+  general: Allowance,       // the operator's
+  own: List<OwnAllowance>,  // for each kind of party
+}
+
+// Returns the limits that apply to this kind of party.
+pub fn Allowances.for_kind(self, kind: Size) -> Allowance {
+  require kind < @own.size
+
+  own = @own[kind]
+  Allowance { passes: own.passes else @general.passes, percent: own.percent else @general.percent }
+}
+
 // Asks for every rule to be tried, with a window up to this one.
 pub data Search is Json { window: Positive }
 
@@ -90,10 +104,12 @@ pub type Stand {
   pub readonly boats: List<Boat>,  // They come in turn.
   pub readonly rules: List<Rule>,  // The first is strict order.
   pub readonly search: Search?,
-  pub readonly allowed: Allowance,
+  pub readonly allowed: Allowances,
 }
   claim @parties.size > 0 and @boats.size > 0
   claim @rules.size > 0 and @rules[0] == strict_order
+  claim @allowed.own.size == @parties.size
+    and every kind, party in @parties { @allowed.own[kind] == party.allowed }
   claim every party in @parties {
     any boat in @boats { party.people <= boat.seats and party.bags <= boat.bags }
   }
@@ -151,10 +167,10 @@ pub fn Stand.new(description: Description) -> Stand {
       and result.boats == description.boats
       and result.rules == [strict_order] + description.rules
       and result.search == description.search
-      and result.allowed == description.allowed
+      and result.allowed.general == description.allowed
   }
 
-  Description { parties, boats, search, allowed, .. } = description
+  Description { parties, boats, search, allowed: general, .. } = description
   if parties.is_empty() { fail Problem.no_parties }
   if boats.is_empty() { fail Problem.no_boats }
   if parties.first_where(party => not boats.any(boat => boat.can_carry(party))) is some(party) {
@@ -169,6 +185,7 @@ pub fn Stand.new(description: Description) -> Stand {
 
   if first_reserved(description) is some(name) { fail Problem.reserved_name(name) }
   if parties.sum(party => i128(party.share)) > Int.max_value() { fail Problem.shares_overflow }
+  allowed = Allowances { general, own: parties.map(party => party.allowed) }
   Stand { parties, boats, rules, search, allowed }
 }
 

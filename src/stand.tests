@@ -96,7 +96,7 @@ test "each field is read into its own place" {
   expect stand.rules[1]
     == Rule { name: "c", window: 6, max_people: 7, max_passes: 8, pick: :largest }
   expect stand.search == Search { window: 11 }
-  expect stand.allowed == Allowance { passes: 9, percent: 10.25 }
+  expect stand.allowed.general == Allowance { passes: 9, percent: 10.25 }
 }
 
 test "the limit on passes can't be left out or given twice" {

@@ -2,7 +2,7 @@
 import ./choice { is_acceptable }
 import ./figures { Figures }
 import ./fraction { Fraction }
-import ./stand { Allowance, Count, Hundredths }
+import ./stand { Allowance, Allowances, Count, Hundredths }
 
 // Which of the operator's limits varies. One on chance is counted in hundredths of a percent.
 pub type Limit = passes | chance
@@ -12,35 +12,39 @@ pub data Row { value: Count, rule: Size }
 
 const certain = 10_000
 
-fn Limit.highest(self, allowed: Allowance) -> Count {
+fn Limit.highest(self, allowed: Allowances) -> Count {
   // A table runs to the operator's own limit on passes, but past their own limit on chance.
-  claim result == if self is :passes { allowed.passes } else { 10_000 }
+  claim result == if self is :passes { allowed.general.passes } else { 10_000 }
 
   match self {
-    :passes => allowed.passes
+    :passes => allowed.general.passes
     :chance => certain
   }
 }
 
 // What the operator would allow after making this value their own limit.
-pub fn Limit.set_to(self, value: Count, allowed: Allowance) -> Allowance {
+pub fn Limit.set_to(self, value: Count, allowed: Allowances) -> Allowances {
   require value <= @highest(allowed)
 
-  // The other limit is kept.
+  // The other limit is kept, and so are each type's own.
+  claim result.own == allowed.own
   claim match self {
-    :passes => result.passes == value and result.percent == allowed.percent
-    :chance => result.passes == allowed.passes and result.percent?.units == value
+    :passes => result.general.passes == value and result.general.percent == allowed.general.percent
+    :chance =>
+      result.general.passes == allowed.general.passes and result.general.percent?.units == value
   }
 
-  match self {
-    :passes => Allowance { ..allowed, passes: value }
-    :chance => Allowance { ..allowed, percent: Hundredths.units(value) }
+  general = match self {
+    :passes => Allowance { ..allowed.general, passes: value }
+    :chance => Allowance { ..allowed.general, percent: Hundredths.units(value) }
   }
+
+  Allowances { general, own: allowed.own }
 }
 
 // Returns the lowest value at which the rule is acceptable, or none if the other limit rules it
 // out.
-fn Limit.lowest_for(self, rule: Figures, allowed: Allowance) -> Count? {
+fn Limit.lowest_for(self, rule: Figures, allowed: Allowances) -> Count? {
   claim if result is some(lowest) { lowest <= @highest(allowed) }
   claim every value in 0..=@highest(allowed) {
     is_acceptable(rule, @set_to(value, allowed)) == (result is some(lowest) and lowest <= value)
@@ -69,7 +73,7 @@ spec fn Limit.is_unbeaten_below(
   end: Int,
   chosen: Figures,
   rules: [Figures],
-  allowed: Allowance,
+  allowed: Allowances,
 ) -> Bool {
   every value in 0..min(end, @highest(allowed) + 1) {
     every rule in rules {
@@ -81,7 +85,7 @@ spec fn Limit.is_unbeaten_below(
 }
 
 // Whether the row's rule is the one to recommend if the operator makes its value their own limit.
-spec fn Limit.recommends(self, row: Row, rules: [Figures], allowed: Allowance) -> Bool {
+spec fn Limit.recommends(self, row: Row, rules: [Figures], allowed: Allowances) -> Bool {
   row.value <= @highest(allowed)
     and row.rule < rules.size
     and choice.is_best(rules[row.rule], rules, @set_to(row.value, allowed))
@@ -89,7 +93,7 @@ spec fn Limit.recommends(self, row: Row, rules: [Figures], allowed: Allowance) -
 }
 
 // Whether the second row buys something, and nothing can be bought between the two.
-spec fn Limit.is_next(self, above: Row, row: Row, rules: [Figures], allowed: Allowance) -> Bool {
+spec fn Limit.is_next(self, above: Row, row: Row, rules: [Figures], allowed: Allowances) -> Bool {
   above.rule < rules.size
     and row.rule < rules.size
     and above.value < row.value
@@ -98,7 +102,7 @@ spec fn Limit.is_next(self, above: Row, row: Row, rules: [Figures], allowed: All
 }
 
 // Returns a row for 0, and one for each value at which the best rule beats the row before it.
-pub fn Limit.rows(self, rules: [Figures], allowed: Allowance) -> List<Row> {
+pub fn Limit.rows(self, rules: [Figures], allowed: Allowances) -> List<Row> {
   claim result.size > 0 and result[0].value == 0
   claim every row in result { @recommends(row, rules, allowed) }
   claim every i in 1..result.size { @is_next(result[i - 1], result[i], rules, allowed) }
@@ -137,7 +141,7 @@ pub fn Limit.rows(self, rules: [Figures], allowed: Allowance) -> List<Row> {
   }
 }
 
-fn Limit.row_at(self, value: Count, rules: [Figures], allowed: Allowance) -> Row {
+fn Limit.row_at(self, value: Count, rules: [Figures], allowed: Allowances) -> Row {
   claim result.value == value and @recommends(result, rules, allowed)
 
   rule = choice.best(rules, @set_to(value, allowed)) else panic("strict order passes nobody")

@@ -1,4 +1,4 @@
-import ./samples { UpToThree }
+import ./samples { UpToThree, for_two }
 
 // A rule that never passes the first kind of party, and passes the second as given.
 fn rule(empty_seats: Int, passes: Int, chance: Fraction) -> Figures {
@@ -16,7 +16,7 @@ fn rule(empty_seats: Int, passes: Int, chance: Fraction) -> Figures {
 fn strict() -> Figures { rule(4, 0, fraction.of(0)) }
 
 fn rows_of(limit: Limit, rules: [Figures], allowed: Allowance) -> List<(Int, Int)> {
-  limit.rows(rules, allowed).map(row => (Int(row.value), Int(row.rule)))
+  limit.rows(rules, for_two(allowed)).map(row => (Int(row.value), Int(row.rule)))
 }
 
 test "a chance first shows at the limit that it's within, even past the operator's own" {
@@ -71,7 +71,7 @@ test "the rows are what going through every limit gives" (
   for value in 0..=if limit == :passes { Int(passes) } else { 7 } {
     var own = copy allowed
     if limit == :passes { own.passes = value } else { own.percent = Hundredths.units(value) }
-    best = choice.best(rules, own) else panic("strict order passes nobody")
+    best = choice.best(rules, for_two(own)) else panic("strict order passes nobody")
     if expected.last() is some((_, above))
         and not rules[best].empty_seats.is_less_than(rules[above].empty_seats) {
       continue

@@ -557,3 +557,194 @@ test "a search with a window of 1 finds nothing, and still shows the limits" wit
     ]
   })
 }
+
+// Gives the type of party with this name limits of its own.
+fn with_own(input: Str, name: Str, allowed: Str) -> Text {
+  input.replace("\"name\": \"{name}\",", "\"name\": \"{name}\", \"allowed\": {allowed},")
+}
+
+const airport_rules = `
+  {"name": "next solo", "window": 2, "max_people": 1},
+  {"name": "next party", "window": 2, "max_passes": 1},
+  {"name": "first of 3", "window": 3, "max_passes": 2},
+  {"name": "largest of 3", "window": 3, "max_passes": 2, "pick": "largest"},
+  {"name": "anyone of 4", "window": 4}
+  `
+
+fn airport(allowed: Str, rules: Str = airport_rules) -> Text {
+  parties_and_boats = `
+    "parties": [
+      {"name": "solo", "people": 1, "bags": 1, "share": 20},
+      {"name": "couple", "people": 2, "bags": 2, "share": 35},
+      {"name": "cruise pair", "people": 2, "bags": 4, "share": 15},
+      {"name": "family", "people": 4, "bags": 5, "share": 22},
+      {"name": "group", "people": 6, "bags": 6, "share": 8}
+    ],
+    "boats": [{"name": "taxi", "seats": 10, "bags": 12}]
+    `
+  "\{{parties_and_boats}, \"rules\": [{rules}], \"allowed\": {allowed}}"
+}
+
+const airport_tables = """
+  Per boat
+  Rule          Empty seats    Gain  Seats filled  Leave full  Spare bags
+  strict order       1.5631  0.0000        84.37%      31.61%      1.8493
+  next solo          1.4126  0.1505        85.87%      36.89%      1.6683
+  next party         1.1123  0.4508        88.88%      42.23%      1.3070
+  first of 3         0.8350  0.7281        91.65%      51.66%      0.9733
+  largest of 3       0.8098  0.7533        91.90%      52.96%      0.9430
+  anyone of 4        0.6840  0.8790        93.16%      57.87%      0.7917
+
+  Chance of being passed over (and the most times it can happen to one party)
+  Rule               solo     couple  cruise pair      family        group
+  strict order      never      never        never       never        never
+  next solo         never  1.65% (1)    4.57% (3)   6.49% (4)    9.94% (5)
+  next party        never  1.61% (1)    9.49% (1)  15.93% (1)   32.41% (1)
+  first of 3        never  4.03% (1)   21.44% (2)  31.69% (2)   47.59% (2)
+  largest of 3  5.39% (2)  4.17% (2)   21.55% (2)  31.54% (2)   47.95% (2)
+  anyone of 4       never  7.40% (1)   30.63% (6)  41.97% (7)  56.21% (13)
+
+  Decimals are rounded from exact fractions, which --exact prints.
+
+
+  """
+
+test "a type may accept a higher chance than the operator's" with scenarios {
+  input = with_own(airport(`{"passes": 2, "percent": 35}`), "group", `{"percent": 50}`)
+  with_tool(() => {
+    expect run_command("-", input: input) == CommandResult {
+      stdout: airport_tables + """
+        Not acceptable: next solo. "cruise pair" can be passed 3 times, and the limit is 2.
+        Not acceptable: anyone of 4. "cruise pair" can be passed 6 times, and the limit is 2.
+        Recommended: largest of 3. It fills 0.7533 more seats per boat than strict order.
+
+        """,
+    }
+  })
+}
+
+test "a type may accept more passes than the operator's" with scenarios {
+  input = with_own(airport(`{"passes": 4, "percent": 10}`), "group", `{"passes": 5}`)
+  with_tool(() => {
+    expect run_command("-", input: input) == CommandResult {
+      stdout: airport_tables + """
+        Not acceptable: next party. "family" has a 15.93% chance of being passed, which is over 10.00%.
+        Not acceptable: first of 3. "cruise pair" has a 21.44% chance of being passed, which is over 10.00%.
+        Not acceptable: largest of 3. "cruise pair" has a 21.55% chance of being passed, which is over 10.00%.
+        Not acceptable: anyone of 4. "cruise pair" can be passed 6 times, and the limit is 4.
+        Recommended: next solo. It fills 0.1505 more seats per boat than strict order.
+
+        """,
+    }
+  })
+}
+
+test "a type may be treated more gently, and a reason gives its own limit" with scenarios {
+  one = with_own(airport(`{"passes": 2, "percent": 50}`), "cruise pair", `{"percent": 20}`)
+  input = with_own(one, "group", `{"passes": 1}`)
+  with_tool(() => {
+    expect run_command("-", input: input) == CommandResult {
+      stdout: airport_tables + """
+        Not acceptable: next solo. "cruise pair" can be passed 3 times, and the limit is 2.
+        Not acceptable: first of 3. "group" can be passed 2 times, and the limit is 1.
+        Not acceptable: largest of 3. "group" can be passed 2 times, and the limit is 1.
+        Not acceptable: anyone of 4. "cruise pair" can be passed 6 times, and the limit is 2.
+        Recommended: next party. It fills 0.4508 more seats per boat than strict order.
+
+        """,
+    }
+  })
+}
+
+test "a type's percent counts even if the operator gives none" with scenarios {
+  rules = `
+    {"name": "next small", "window": 2, "max_people": 2, "max_passes": 2},
+    {"name": "solo once", "window": 2, "max_people": 1, "max_passes": 1}
+    `
+  input = with_own(airport(`{"passes": 2}`, rules), "group", `{"percent": 28.09}`)
+  with_tool(() => {
+    expect run_command("-", input: input) == CommandResult {
+      stdout: """
+        Per boat
+        Rule          Empty seats    Gain  Seats filled  Leave full  Spare bags
+        strict order       1.5631  0.0000        84.37%      31.61%      1.8493
+        next small         1.0665  0.4966        89.34%      44.47%      1.2518
+        solo once          1.4307  0.1324        85.69%      35.99%      1.6900
+
+        Chance of being passed over (and the most times it can happen to one party)
+        Rule           solo     couple  cruise pair      family       group
+        strict order  never      never        never       never       never
+        next small    never  1.56% (1)    9.47% (2)  15.50% (2)  28.09% (2)
+        solo once     never  1.67% (1)    4.57% (1)   6.52% (1)   9.98% (1)
+
+        Decimals are rounded from exact fractions, which --exact prints.
+
+        Not acceptable: next small. "group" has a 28.093% chance of being passed, which is over 28.09%.
+        Recommended: solo once. It fills 0.1324 more seats per boat than strict order.
+
+        """,
+    }
+  })
+}
+
+// The small example with a second rule, the operator's limits and the couples' own.
+fn small_with_own(allowed: Str, couples: Str) -> Text {
+  rules = `[{"name": "next", "window": 2}, {"name": "of 3", "window": 3, "max_passes": 1}]`
+  with_own(small_with("\"rules\": {rules}, \"allowed\": {allowed}"), "couple", couples)
+}
+
+const two_rules_tables = """
+  Per boat
+  Rule          Empty seats  Exactly    Gain  Seats filled  Leave full  Spare bags
+  strict order       0.2000      1/5  0.0000        90.00%      80.00%      0.0000
+  next               0.0909     1/11  0.1091        95.45%      90.91%      0.0000
+  of 3               0.0435     1/23  0.1565        97.83%      95.65%      0.0000
+
+  Chance of being passed over (and the most times it can happen to one party)
+  Rule           solo      couple
+  strict order  never       never
+  next          never  14.29% (1)
+  of 3          never  26.67% (1)
+
+  Decimals are rounded from exact fractions, which --exact prints.
+
+
+  """
+
+test "a type may be passed even if the operator allows nothing" with scenarios {
+  input = small_with_own(`{"passes": 0, "percent": 0}`, `{"passes": 1, "percent": 14.29}`)
+  with_tool(() => {
+    expect run_command("-", input: with_own(input, "solo", `{}`)) == CommandResult {
+      stdout: two_rules_tables + """
+        Not acceptable: of 3. "couple" has a 26.67% chance of being passed, which is over 14.29%.
+        Recommended: next. It fills 0.1091 more seats per boat than strict order.
+
+        """,
+    }
+  })
+}
+
+test "a type's limit of 0 passes isn't taken for no limit" with scenarios {
+  input = small_with_own(`{"passes": 3, "percent": 100}`, `{"passes": 0}`)
+  with_tool(() => {
+    expect run_command("-", input: input) == CommandResult {
+      stdout: two_rules_tables + """
+        Not acceptable: next. "couple" can be passed 1 time, and the limit is 0.
+        Not acceptable: of 3. "couple" can be passed 1 time, and the limit is 0.
+        Recommended: strict order. No acceptable rule leaves fewer empty seats.
+
+        """,
+    }
+  })
+}
+
+test "a type's limit that's out of range is rejected" with scenarios {
+  (own, message) = each(
+    (`{"percent": 100.01}`, `"parties[1].allowed.percent": must be from 0 to 100`),
+    (`{"passes": -1}`, `"parties[1].allowed.passes": can't be negative`),
+  )
+  with_tool(() => {
+    expect run_command("-", input: small_with_own(`{"passes": 1}`, own))
+      == CommandResult { exit_code: 1, stderr: "water-taxis: {message}\n" }
+  })
+}

@@ -2,7 +2,7 @@ import ./model
 import ./samples {
   Sample, SampleOwn, UpToHundred, UpToThree, rule_of, stand_of, with_own, with_rules,
 }
-import ./stand { Allowance }
+import ./stand { Allowance, OwnAllowance }
 
 // With five seats, up to three solos step ahead of a four.
 test "the recommended rule is the fullest that the limit allows, wherever it's listed" {
@@ -50,6 +50,7 @@ test "a search recommends what listing every rule would" (
   window: UpToWindowThree,
   passes: UpToThree?,
   percent: UpToHundred?,
+  own: SampleOwn,
 ) {
   set_time_limit(120s)
   allowed = Allowance {
@@ -57,15 +58,26 @@ test "a search recommends what listing every rule would" (
     percent: percent.map(whole => stand.Hundredths(whole)),
   }
 
-  searched = Advice(with_rules(sample.stand(), [sample.rule()], allowed, search_window: window))
+  taxis = with_own(sample.stand(), own.list())
+  searched = Advice(with_rules(taxis, [sample.rule()], allowed, search_window: window))
 
   // The numbers go past the worst case of every rule, and not just those that the search tried.
   uncapped = model.every_rule(window, 4, 0).filter(rule => rule.max_passes is none)
   worst = uncapped.flat_map(rule => measure(searched.stand, rule).most_passes).max() else 0
   rules = searched.stand.rules + model.every_rule(window, 5, worst + 1)
-  listed = Advice(with_rules(sample.stand(), rules[1..], allowed))
+  listed = Advice(with_rules(taxis, rules[1..], allowed))
   expect searched.rules[searched.recommended] == rules[listed.recommended]
   expect searched.figures[searched.recommended] == listed.figures[listed.recommended]
+}
+
+// With five seats, up to three solos step ahead of a four.
+test "a search finds the rule that a type's own limit allows, past the operator's or short of it" {
+  (passes, fours) = each((0, 2), (1, 3), (3, 1))
+  own = [OwnAllowance {}, OwnAllowance { passes: fours }]
+  taxis = with_own(stand_of([(1, 0, 3), (4, 0, 1)], [(5, 0)]), own)
+  advice = Advice(with_rules(taxis, [], Allowance { passes, percent: none }, search_window: 2))
+  expect advice.rules[advice.recommended].name
+    == "found: window 2, first, max_people 1, max_passes {fours}"
 }
 
 test "a listed rule wins its tie with a found one" {

@@ -4,8 +4,8 @@
 // - A `max_people` acts like the largest size of party that's within it, and none like the largest
 //   of all. If no party is that small, it's strict order, as is a `max_passes` of 0.
 // - Once a `max_passes` is never reached, a higher one or none changes nothing.
-// - A `max_passes` that's over the operator's limit, or none, is only acceptable if nobody is
-//   passed beyond that limit anyway. Then it acts like the limit itself.
+// - A `max_passes` that's over the loosest limit of any type, or none, is only acceptable if nobody
+//   is passed beyond that limit anyway. Then it acts like the limit itself.
 // - If nobody steps ahead from second place, nobody does from further back, since a party that
 //   could might have come second.
 import ./budget { Budget }
@@ -37,7 +37,7 @@ spec fn has_each_max_passes(
   pick: Pick,
   people: Int,
 ) -> Bool {
-  every passes in 1..=stand.allowed.general.passes {
+  every passes in 1..=stand.allowed.loosest_passes() {
     any tried in found { tried.stands_for(window, pick, people, passes) }
   }
 }
@@ -154,7 +154,7 @@ fn try_each_max_passes(
   }
 
   var found = List<Found>()
-  for max_passes in 1..=stand.allowed.general.passes {
+  for max_passes in 1..=stand.allowed.loosest_passes() {
     invariant found.size == max_passes - 1
 
     name = "{found_prefix} window {window}, {pick.name}, max_people {max_people}, "

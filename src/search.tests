@@ -1,6 +1,6 @@
 import ./figures { measure }
-import ./samples { Sample, UpToThree, rule_of, stand_of, with_rules }
-import ./stand { Allowance }
+import ./samples { Sample, UpToThree, rule_of, stand_of, with_own, with_rules }
+import ./stand { Allowance, OwnAllowance }
 
 fn searching(taxis: Stand, window: Int, passes: Int) -> Stand {
   with_rules(taxis, [], Allowance { passes, percent: none }, search_window: window)
@@ -30,11 +30,27 @@ test "max_passes goes no higher than the first that's never reached" {
   expect search_of(taxis).filter_map(found => found.rule.max_passes).max() == 4
 }
 
+test "max_passes goes up to the loosest limit that applies to any type" {
+  (general, solos, fours, expected) = each(
+    (0, none, some(3), 3),
+    (1, some(2), none, 2),
+    (3, none, some(1), 3),
+    (3, some(1), some(2), 2),
+    (3, some(0), some(0), 0),
+  )
+  own = [OwnAllowance { passes: solos }, OwnAllowance { passes: fours }]
+  taxis = with_own(searching(stand_of([(1, 0, 1), (4, 0, 1)], [(5, 0)]), 2, general), own)
+  expect (search_of(taxis).filter_map(found => found.rule.max_passes).max() else 0) == expected
+}
+
 test "nothing is tried without a search, with a window of 1, or if no pass is allowed" {
   taxis = stand_of([(1, 0, 1), (2, 0, 1)], [(2, 0)])
   expect names_found(with_rules(taxis, [], Allowance { passes: 1, percent: none })) == []
   expect names_found(searching(taxis, window: 1, passes: 1)) == []
   expect names_found(searching(taxis, window: Int.max_value(), passes: 0)) == []
+
+  no_passes = List.filled(2, OwnAllowance { passes: 0 })
+  expect names_found(with_own(searching(taxis, Int.max_value(), passes: 9), no_passes)) == []
 }
 
 test "a huge search is solved if nobody could step ahead" {

@@ -59,6 +59,15 @@ pub fn Allowances.for_kind(self, kind: Size) -> Allowance {
   Allowance { passes: own.passes else @general.passes, percent: own.percent else @general.percent }
 }
 
+// Returns the loosest limit on passes that applies to any kind of party.
+pub fn Allowances.loosest_passes(self) -> Count {
+  claim every kind in 0..@own.size { @for_kind(kind).passes <= result }
+  claim any kind in 0..@own.size { @for_kind(kind).passes == result }
+
+  List.filled_by(@own.size, kind => @for_kind(kind).passes).max()
+    else panic("there's a type of party")
+}
+
 // Asks for every rule to be tried, with a window up to this one.
 pub data Search is Json { window: Positive }
 

@@ -748,3 +748,24 @@ test "a type's limit that's out of range is rejected" with scenarios {
       == CommandResult { exit_code: 1, stderr: "water-taxis: {message}\n" }
   })
 }
+
+test "a table of limits may begin with a rule that a type's own limits allow" with scenarios {
+  searching = small_with(`"search": {"window": 3}, "allowed": {"passes": 0}`)
+  input = with_own(searching, "couple", `{"passes": 1, "percent": 20}`)
+  with_tool(() => {
+    expect run_command("-", input: input).stdout.ends_with("""
+      Best rule for each limit on passes
+      Rule                                                Limit  Empty seats    Gain
+      found: window 2, first, max_people 1, max_passes 1      0       0.0909  0.1091
+
+      Best rule for each limit on chance
+      Rule                                                Limit  Empty seats    Gain
+      found: window 2, first, max_people 1, max_passes 1  0.00%       0.0909  0.1091
+
+      Decimals are rounded from exact fractions, which --exact prints.
+
+      Recommended: found: window 2, first, max_people 1, max_passes 1. It fills 0.1091 more seats per boat than strict order.
+
+      """)
+  })
+}

@@ -1,5 +1,7 @@
 import big { Integer }
-import ./samples { OneToFour, Sample, rule_of, stand_of, with_rules }
+import ./samples {
+  OneToFour, Sample, SampleOwn, UpToHundred, rule_of, stand_of, with_own, with_rules,
+}
 import ./stand { Allowance, Rule }
 
 fn advice_on(taxis: Stand, rules: [Rule], passes: Int) -> Advice {
@@ -85,10 +87,9 @@ test "a found rule only joins the tables if it's recommended, and is never objec
 }
 
 type UpToWindowThree = Int where 1 <= it <= 3
-type UpToHundred = Int where 0 <= it <= 100
 
-fn Sample.advice(self, window: Int, allowed: Allowance) -> Advice {
-  Advice(with_rules(@stand(), [@rule()], allowed, search_window: window))
+fn Sample.advice(self, window: Int, allowed: Allowance, types: SampleOwn) -> Advice {
+  Advice(with_rules(with_own(@stand(), types.list()), [@rule()], allowed, search_window: window))
 }
 
 // The limit and the name are read from the report, as the operator would read them.
@@ -97,10 +98,11 @@ test "making a row's limit my own gets that row's rule recommended" (
   window: UpToWindowThree,
   passes: OneToFour,
   percent: UpToHundred?,
+  types: SampleOwn,
 ) {
   set_time_limit(120s)
   allowed = Allowance { passes, percent: percent.map(whole => Hundredths(whole)) }
-  report = write(sample.advice(window, allowed), is_exact: false)
+  report = write(sample.advice(window, allowed, types), is_exact: false)
   for row in section(report, "Best rule for each limit on {each("passes", "chance")}")[1..] {
     words = row.words().list()
     (name, limit) = (words[..words.size - 3].join(" "), words[words.size - 3])
@@ -111,7 +113,7 @@ test "making a row's limit my own gets that row's rule recommended" (
       own.passes = limit.to_int() else panic("it's a number of passes")
     }
 
-    expect recommendation(sample.advice(window, own)).starts_with("Recommended: {name}. ")
+    expect recommendation(sample.advice(window, own, types)).starts_with("Recommended: {name}. ")
   }
 }
 

@@ -1,5 +1,7 @@
 import ./figures { measure }
-import ./samples { Sample, UpToThree, rule_of, stand_of, with_own, with_rules }
+import ./samples {
+  Sample, SampleOwn, UpToHundred, UpToThree, rule_of, stand_of, with_own, with_rules,
+}
 import ./stand { Allowance, OwnAllowance }
 
 fn searching(taxis: Stand, window: Int, passes: Int) -> Stand {
@@ -95,19 +97,19 @@ test "a refusal names the largest window that would be solved" (
   }
 }
 
-type UpToHundred = Int where 0 <= it <= 100
-
 test "a search that's solved is still solved with a lower limit on passes, or any on chance" (
   sample: Sample,
   passes: UpToThree,
   percent: UpToHundred,
+  types: SampleOwn,
   allowed: Allowed,
 ) {
   set_time_limit(120s)
   limits = Budget(steps: allowed * 600_000)
-  _ = search_of(searching(sample.stand(), window: 3, passes: 3), limits) catch _ { return }
+  taxis = with_own(sample.stand(), types.list())
+  _ = search_of(searching(taxis, window: 3, passes: 3), limits) catch _ { return }
   own = Allowance { passes, percent: stand.Hundredths(percent) }
-  expect search_of(with_rules(sample.stand(), [], own, search_window: 3), limits) succeeds
+  expect search_of(with_rules(taxis, [], own, search_window: 3), limits) succeeds
 }
 
 test "the limit is on all of the rules together" {

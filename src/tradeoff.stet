@@ -42,8 +42,8 @@ pub fn Limit.set_to(self, value: Count, allowed: Allowances) -> Allowances {
   Allowances { general, own: allowed.own }
 }
 
-// Returns the lowest value at which the rule is acceptable, or none if the other limit rules it
-// out.
+// Returns the lowest value at which the rule is acceptable, or none if a limit that doesn't vary
+// rules it out.
 fn Limit.lowest_for(self, rule: Figures, allowed: Allowances) -> Count? {
   claim if result is some(lowest) { lowest <= @highest(allowed) }
   claim every value in 0..=@highest(allowed) {
@@ -51,10 +51,19 @@ fn Limit.lowest_for(self, rule: Figures, allowed: Allowances) -> Count? {
   }
 
   if choice.objection(rule, @set_to(@highest(allowed), allowed)) is not none { return none }
+
+  // A type with its own number is within it by now, whatever the operator's is.
+  var lowest: Count = 0
   match self {
-    :passes => rule.most_passes.max() else panic("there's a type of party")
-    :chance => rule.chance_passed.map(round_up).max() else panic("there's a type of party")
+    :passes => for kind, most in rule.most_passes {
+      if allowed.own[kind].passes is none { lowest = max(lowest, most) }
+    }
+    :chance => for kind, chance in rule.chance_passed {
+      if allowed.own[kind].percent is none { lowest = max(lowest, round_up(chance)) }
+    }
   }
+
+  lowest
 }
 
 // Returns the chance in hundredths of a percent.

@@ -1,4 +1,5 @@
 import ./samples { UpToThree, for_two }
+import ./stand { OwnAllowance }
 
 // A rule that never passes the first kind of party, and passes the second as given.
 fn rule(empty_seats: Int, passes: Int, chance: Fraction) -> Figures {
@@ -15,8 +16,13 @@ fn rule(empty_seats: Int, passes: Int, chance: Fraction) -> Figures {
 
 fn strict() -> Figures { rule(4, 0, fraction.of(0)) }
 
-fn rows_of(limit: Limit, rules: [Figures], allowed: Allowance) -> List<(Int, Int)> {
-  limit.rows(rules, for_two(allowed)).map(row => (Int(row.value), Int(row.rule)))
+fn rows_of(
+  limit: Limit,
+  rules: [Figures],
+  allowed: Allowance,
+  second: OwnAllowance = OwnAllowance {},
+) -> List<(Int, Int)> {
+  limit.rows(rules, for_two(allowed, second)).map(row => (Int(row.value), Int(row.rule)))
 }
 
 test "a chance first shows at the limit that it's within, even past the operator's own" {
@@ -39,6 +45,25 @@ test "each table keeps the other limit, and the one on passes stops at the opera
   expect rows_of(:chance, rules, allowed) == [(0, 0), (1_000, 3), (5_000, 2)]
 }
 
+test "a type's own numbers hold in every row, whether they're looser or stricter" {
+  (tenth, half) = (fraction.of(1, 10), fraction.of(1, 2))
+  rules = [strict(), rule(0, 3, half), rule(1, 2, tenth), rule(2, 1, tenth)]
+  allowed = Allowance { passes: 2, percent: none }
+  expect rows_of(:passes, rules, allowed, OwnAllowance { passes: 3 }) == [(0, 1)]
+  expect rows_of(:passes, rules, allowed, OwnAllowance { passes: 1 }) == [(0, 3)]
+  expect rows_of(:chance, rules, allowed, OwnAllowance { passes: 3 })
+    == [(0, 0), (1_000, 2), (5_000, 1)]
+  expect rows_of(:chance, rules, allowed, OwnAllowance { passes: 3, percent: 10 }) == [(0, 2)]
+}
+
+test "a row's limit is set by the types that are held to the operator's" {
+  chance_passed = [fraction.of(1, 10), fraction.of(1, 2)]
+  rules = [strict(), Figures { ..rule(0, 0, fraction.of(0)), chance_passed, most_passes: [1, 5] }]
+  (allowed, own) = (Allowance { passes: 2, percent: 20 }, OwnAllowance { passes: 5, percent: 50 })
+  expect rows_of(:passes, rules, allowed, own) == [(0, 0), (1, 1)]
+  expect rows_of(:chance, rules, allowed, own) == [(0, 0), (1_000, 1)]
+}
+
 test "a rule that only wins a tie gets no row" {
   rules = [strict(), rule(1, 1, fraction.of(1, 2)), rule(1, 2, fraction.of(1, 10))]
   expect rows_of(:chance, rules, Allowance { passes: 2, percent: none }) == [(0, 0), (1_000, 2)]
@@ -52,26 +77,37 @@ test "the highest limit on passes isn't counted up to" {
 
 // A chance is in halves of 0.01%, so that many are on a limit, and many are between two.
 type Halves = Int where 0 <= it <= 12
-data SampleRule { empty_seats: UpToThree, passes: UpToThree, chances: (Halves, Halves) }
+
+data SampleRule {
+  empty_seats: UpToThree,
+  passes: (UpToThree, UpToThree),
+  chances: (Halves, Halves),
+}
 
 test "the rows are what going through every limit gives" (
   drawn: List<SampleRule>,
   passes: UpToThree,
   hundredths: UpToThree?,
+  second: (UpToThree?, UpToThree?),
   limit: Limit,
 ) {
   rules = [strict()] + drawn.map(sample => Figures {
-    ..rule(sample.empty_seats, sample.passes, fraction.of(0)),
+    ..rule(sample.empty_seats, 0, fraction.of(0)),
+    most_passes: [sample.passes.0, sample.passes.1],
     chance_passed: [fraction.of(sample.chances.0, 20_000), fraction.of(sample.chances.1, 20_000)],
   })
 
   allowed = Allowance { passes, percent: hundredths.map(units => Hundredths.units(units)) }
+  of_second = OwnAllowance {
+    passes: second.0,
+    percent: second.1.map(units => Hundredths.units(units)),
+  }
 
   var expected = List<(Int, Int)>()
   for value in 0..=if limit == :passes { Int(passes) } else { 7 } {
     var own = copy allowed
     if limit == :passes { own.passes = value } else { own.percent = Hundredths.units(value) }
-    best = choice.best(rules, for_two(own)) else panic("strict order passes nobody")
+    best = choice.best(rules, for_two(own, of_second)) else panic("strict order passes nobody")
     if expected.last() is some((_, above))
         and not rules[best].empty_seats.is_less_than(rules[above].empty_seats) {
       continue
@@ -80,5 +116,5 @@ test "the rows are what going through every limit gives" (
     expected.push((value, best))
   }
 
-  expect rows_of(limit, rules, allowed) == expected
+  expect rows_of(limit, rules, allowed, of_second) == expected
 }

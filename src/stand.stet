@@ -55,6 +55,11 @@ pub data Allowances {
 pub fn Allowances.for_kind(self, kind: Size) -> Allowance {
   require kind < @own.size
 
+  // A number of its own applies, stricter or looser, and the operator's only if it has none.
+  claim result.passes == if @own[kind].passes is some(passes) { passes } else { @general.passes }
+  claim result.percent
+    == if @own[kind].percent is none { @general.percent } else { @own[kind].percent }
+
   own = @own[kind]
   Allowance { passes: own.passes else @general.passes, percent: own.percent else @general.percent }
 }

@@ -59,6 +59,12 @@ fn Limit.lowest_for(self, rule: Figures, allowed: Allowances) -> Count? {
       if allowed.own[kind].passes is none { lowest = max(lowest, most) }
     }
     :chance => for kind, chance in rule.chance_passed {
+      invariant every value: Count {
+        (lowest <= value) == every done in 0..kind {
+          if allowed.own[done].percent is none { is_within(rule.chance_passed[done], value) }
+        }
+      }
+
       if allowed.own[kind].percent is none { lowest = max(lowest, round_up(chance)) }
     }
   }
@@ -66,11 +72,13 @@ fn Limit.lowest_for(self, rule: Figures, allowed: Allowances) -> Count? {
   lowest
 }
 
+spec fn is_within(chance: Fraction, hundredths: Int) -> Bool {
+  chance.numerator.value() * 10_000 <= hundredths * chance.denominator.value()
+}
+
 // Returns the chance in hundredths of a percent.
 fn round_up(chance: Fraction) -> Count {
-  claim every value: Count {
-    (result <= value) == (chance.numerator.value() * 10_000 <= value * chance.denominator.value())
-  }
+  claim every value: Count { (result <= value) == is_within(chance, value) }
 
   chance.numerator.mul_int(certain).div_rounded(chance.denominator, :ceiling)?.to_int()
     else panic("a chance is from 0 to 1")

@@ -367,3 +367,15 @@ pub proof fn unreached_numbers_change_no_move(stand: Stand, dock: Dock, one: Rul
   require dock.allows_the_same(stand, one, other)
   claim dock.next_move(stand, one) == dock.next_move(stand, other)
 }
+
+// A stand with the same boats, and parties of the same sizes, has the same next move. So no limit
+// on being passed, a type's own or the operator's, changes who boards.
+pub proof fn limits_change_no_move(one: Stand, other: Stand, dock: Dock, rule: Rule) {
+  require dock.is_sound(one, rule), dock.is_sound(other, rule)
+  require one.boats == other.boats, one.parties.size == other.parties.size
+  require every kind, party in one.parties {
+    party.people == other.parties[kind].people and party.bags == other.parties[kind].bags
+  }
+
+  claim dock.next_move(one, rule) == dock.next_move(other, rule)
+}

@@ -2,10 +2,11 @@
 # Searches the airport example, at the sizes that the limit has to leave room for.
 set -eu
 
-# Takes the search's window, and the limits on passes and on chance.
+# Takes the search's window, the limits on passes and on chance, and any of the groups' own.
 search() {
   sed "s/\"allowed\".*/\"search\": {\"window\": $1}, \"allowed\": {\"passes\": $2, \"percent\": $3}/" \
-    "$(dirname "$0")/../examples/airport.json" | "$PROGRAM" - > out
+    "$(dirname "$0")/../examples/airport.json" |
+    sed "s/\"share\": 8/&${4:+, \"allowed\": $4}/" | "$PROGRAM" - > out
 }
 
 search 4 2 30
@@ -73,3 +74,8 @@ search 4 1000000 50
 cat out
 grep -q '^found: window 4, largest, max_people 4, max_passes 13 ' out
 grep -q '^Recommended: found: window 3, largest, max_people 4, max_passes 9\. It fills 0\.7838 ' out
+
+# The groups' own limit has the search try more rules, though the other types can't accept them.
+search 5 2 35 '{"passes": 5, "percent": 50}'
+cat out
+grep -q '^Recommended: largest of 3\. It fills 0\.7533 ' out

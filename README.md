@@ -47,6 +47,18 @@ can board.
 | `passes` | The most times that any one party may be passed over, in the worst possible line |
 | `percent` | Optional. The highest chance of being passed that any type may have, to two places |
 
+A type of party may have an `allowed` of its own, with either of those numbers or both:
+
+```json
+{"name": "group", "people": 6, "bags": 6, "share": 8, "allowed": {"passes": 5, "percent": 50}}
+```
+
+Each number that's given takes the place of yours for that type, whether it's stricter or looser,
+and its `percent` counts even if you give none. For a number that's left out, the type is held to
+yours, so `{}` is the same as having none. Your own `allowed`, with its `passes`, is still needed. A
+rule is acceptable when each type is within the limits that apply to it. They never change who
+boards under a rule, or its figures.
+
 ## The report
 
 ```text
@@ -82,8 +94,8 @@ examples/search.json has the same parties and boat, and ends with this in place 
 
 That covers every rule that you could write with a window from 2 to 3: either `pick`, any
 `max_people` or none, and any `max_passes` or none. They compete with strict order and any rules
-that you list, under both of your limits. If a found rule is recommended, it's the last row of the
-tables above. Two more tables show what a stricter or a looser limit would do:
+that you list, under the limits that apply to each type. If a found rule is recommended, it's the
+last row of the tables above. Two more tables show what a stricter or a looser limit would do:
 
 ```text
 Best rule for each limit on passes
@@ -106,6 +118,9 @@ The first goes from 0 to your own `passes`, and keeps your `percent`. The second
 100.00%, and keeps your `passes`. Each has a row for its first limit, and one for each limit at
 which the recommended rule leaves fewer empty seats than the row above. So a chance of 28.091% first
 shows at 28.10%. If you don't mind how often a party is passed, set `passes` to 1000000.
+
+Only your own limits vary. A type's own numbers hold in every row, so the first row needn't be
+strict order.
 
 ## The limits
 
@@ -142,7 +157,10 @@ water-taxis: the search is too large to solve: the largest search window that wo
 |-|-|-|
 | The airport example | A window of 6, in 5 s | 7 |
 | The same, with `passes` at 1000000 | A window of 4, in 3 s | 5 |
+| The same, with `passes` at 2 and the groups' own at 5 | A window of 5, in 6 s | 6 |
 | examples/search.json | A window of 279, in 8 s | 280 |
+
+A search's work grows with the loosest limit on passes that applies to any type.
 
 ## What's proved, and what's only checked
 
@@ -152,29 +170,33 @@ not on the program's own counters.
 
 **Proved**
 
-- Under the recommended rule, nobody in any line is passed more often than the operator allows,
-  whether they've boarded or still wait. A pass is a party that came later and boarded sooner.
+- Under the recommended rule, nobody in any line is passed more often than their type's own limit,
+  or the operator's if it has none, whether they've boarded or still wait. A pass is a party that
+  came later and boarded sooner.
 - Each rule's worst case is exact: no line is worse, and some line is that bad. Nobody is passed
   more often than a rule's own `max_passes`.
 - In any line, each party that has come is either waiting or on one boat, whole and with its
   luggage. The boats come in turn, and none holds more passengers or luggage than its limits.
 - The party that boards is the one that the rule calls, and a boat only leaves when nobody in the
-  window may board. A party at the front that fits always boards next.
+  window may board. A party at the front that fits always boards next. No limit in an `allowed`
+  changes the next move.
 - Empty seats per boat and each type's chance of being passed are exact averages over a *steady
   state*: a frequency for each state of the dock that one more party leaves unchanged. Merging
   states and reducing fractions change neither figure.
-- By those figures, the recommended rule is within both of the operator's limits, and no other that
-  was listed or tried, and is within them, leaves fewer empty seats. A tie goes to the milder worst
-  case, then to strict order, the listed rules in order and the found ones in the order tried.
+- By those figures, the recommended rule keeps each type within both of the limits that apply to it,
+  and no other that was listed or tried, and does so, leaves fewer empty seats. A tie goes to the
+  milder worst case, then to strict order, the listed rules in order and the found ones in the order
+  tried.
 - A search that isn't refused tries each window, either `pick`, each size of party as `max_people`,
-  and each `max_passes` from 1 to the operator's limit. It only leaves out a `max_passes` above one
-  that nobody reaches, and the windows above 2 if none of the rules that it tried passes anybody.
-  All that's said here of a rule's worst case and figures holds for these rules too.
+  and each `max_passes` from 1 to the loosest limit that applies to any type. It only leaves out a
+  `max_passes` above one that nobody reaches, and the windows above 2 if none of the rules that it
+  tried passes anybody. All that's said here of a rule's worst case and figures holds for these
+  rules too.
 - Changing `max_people` doesn't change the next move if the same types of party are within it. Nor
   does raising or dropping a `max_passes` that nobody in the line has reached.
 - Of the rules that were listed or tried, each row that's worked out for a table of limits has the
-  best at its limit. It leaves fewer empty seats than the row above, and no limit before the next
-  row, or after the last, allows fewer still.
+  best at its limit, with each type's own limits kept. It leaves fewer empty seats than the row
+  above, and no limit before the next row, or after the last, allows fewer still.
 - Once the JSON is read, a stand is accepted exactly when it has a party and a boat, each party fits
   some boat, no name repeats within a list, no rule is named "strict order" or, with a search,
   begins with "found:", and the shares fit in 63 bits. Any other is refused for a kind of reason
@@ -198,6 +220,8 @@ nothing else.
   reasons.
 - That a row's rule is recommended when the stand is run again with that limit, and that a found
   rule has the same figures when it's listed.
+- That a type's limits change no rule's figures, and that "Not acceptable" gives the limit that
+  applies to the type that it names.
 - That a refused search names the largest window that would be solved.
 - Which stands and searches are within the limits, and that the counts keep up with the real time
   and memory. slow/sizes.sh tries that at full size, and isn't part of `stet test`.

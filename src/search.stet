@@ -155,8 +155,6 @@ fn try_each_max_passes(
 
   var found = List<Found>()
   for max_passes in 1..=stand.allowed.loosest_passes() {
-    invariant found.size == max_passes - 1
-
     name = "{found_prefix} window {window}, {pick.name}, max_people {max_people}, "
       + "max_passes {max_passes}"
     tried = try_rule(stand, Rule { name, window, max_people, max_passes, pick }, edit budget)

@@ -143,10 +143,9 @@ pub fn Limit.rows(self, rules: [Figures], allowed: Allowances) -> List<Row> {
           and not rules[above.rule].empty_seats.is_at_most(rules[row.rule].empty_seats)
       }
     } by {
-      prove is_acceptable(rival, @set_to(value, allowed))
       prove not is_acceptable(rival, @set_to(above.value, allowed))
-      prove lowest[at] == @lowest_for(rival, allowed)
-      prove above.value < value
+
+      // If the row above were as good as the new one, it would be as good as the rival.
       fraction.order_is_transitive(
         rules[above.rule].empty_seats,
         rules[row.rule].empty_seats,

@@ -164,29 +164,30 @@ A search's work grows with the loosest limit on passes that applies to any type.
 
 ## What's proved, and what's only checked
 
-The proofs cover every run that finishes. They rely on the claims of Stet's own libraries. Those
-about passes and boats are stated on a record of the day that numbers each party (src/day.stet), and
-not on the program's own counters.
+The proofs cover every run that finishes, and rely on the claims of Stet's own libraries. They're
+about the stand once it's been read, and the answers before they're printed. Reading your file and
+writing those answers into the report are only tested.
+
+The claims about passes and boats are stated on a record of the day that numbers each party
+(src/day.stet), and not on the program's own counters.
 
 **Proved**
 
 - Under the recommended rule, nobody in any line is passed more often than their type's own limit,
-  or the operator's if it has none, whether they've boarded or still wait. A pass is a party that
-  came later and boarded sooner.
+  or yours if it has none, whether they've boarded or still wait. A pass is a party that came later
+  and boarded sooner.
 - Each rule's worst case is exact: no line is worse, and some line is that bad. Nobody is passed
   more often than a rule's own `max_passes`.
 - In any line, each party that has come is either waiting or on one boat, whole and with its
   luggage. The boats come in turn, and none holds more passengers or luggage than its limits.
 - The party that boards is the one that the rule calls, and a boat only leaves when nobody in the
   window may board. A party at the front that fits always boards next. No limit in an `allowed`
-  changes the next move.
+  changes the next move: who boards next, or whether the boat leaves.
 - Empty seats per boat and each type's chance of being passed are exact averages over a *steady
-  state*: a frequency for each state of the dock that one more party leaves unchanged. Merging
-  states and reducing fractions change neither figure.
-- By those figures, the recommended rule keeps each type within both of the limits that apply to it,
-  and no other that was listed or tried, and does so, leaves fewer empty seats. A tie goes to the
-  milder worst case, then to strict order, the listed rules in order and the found ones in the order
-  tried.
+  state*, in which the chance of each situation at the dock stays the same as more parties come.
+- By those figures, the recommended rule is acceptable, and no acceptable rule that was listed or
+  tried leaves fewer empty seats. A tie goes to the milder worst case. If that's tied too, strict
+  order comes first, then the listed rules in order, and then the found ones in the order tried.
 - A search that isn't refused tries each window, either `pick`, each size of party as `max_people`,
   and each `max_passes` from 1 to the loosest limit that applies to any type. It only leaves out a
   `max_passes` above one that nobody reaches, and the windows above 2 if none of the rules that it
@@ -194,18 +195,19 @@ not on the program's own counters.
   rules too.
 - Changing `max_people` doesn't change the next move if the same types of party are within it. Nor
   does raising or dropping a `max_passes` that nobody in the line has reached.
-- Of the rules that were listed or tried, each row that's worked out for a table of limits has the
-  best at its limit, with each type's own limits kept. It leaves fewer empty seats than the row
-  above, and no limit before the next row, or after the last, allows fewer still.
-- Once the JSON is read, a stand is accepted exactly when it has a party and a boat, each party fits
-  some boat, no name repeats within a list, no rule is named "strict order" or, with a search,
-  begins with "found:", and the shares fit in 63 bits. Any other is refused for a kind of reason
-  that's true of it, and isn't solved.
+- Each row in a table of limits has the best rule at its limit, of those listed or tried, with each
+  type's own limits kept. Each leaves fewer empty seats than the row above, and no limit in the
+  table's range that would earn a row is left out.
+- A stand is accepted exactly when it has a party and a boat, each party fits some boat, no name
+  repeats within a list, no rule has a reserved name, and the shares add up to less than 2^63. The
+  reserved names are "strict order" and, with a search, any that begins with "found:". Any other
+  stand is rejected, for a fault that it does have, and isn't solved.
 - An accepted stand is either solved in full, under every one of its rules, or refused as too large.
-  It's only refused for the first rule that runs out of steps or memory, or for its search once they
-  are all solved. Then nothing is printed on standard output, and the exit code is 1.
+  A refusal is for the first rule that runs out of steps or memory or, if none does, for the search.
+  Then nothing is printed on standard output, and the exit code is 1.
 - If the command line asks for a report and the exit code is 0, the stand was accepted, the report
-  is printed, and its closing recommendation names the rule that was chosen.
+  is printed, and its last line has the name of the rule that was chosen. For a found rule, it's
+  only tested that the window, `pick` and numbers in that name are the rule's own.
 
 **Checked on every run:** the solver isn't proved. Its answer is put back into every balance
 equation, in whole numbers, and is only used if it meets them. It's proved that this check passes
@@ -215,9 +217,9 @@ nothing else.
 
 - That a run finishes without a panic. That includes the solver finding an answer, and strict order
   always being acceptable.
-- That no rule which a search leaves out is better than those it tries, and that it tries them in
-  the order that wins ties. The tests compare it with listing every rule. src/search.stet has the
-  reasons.
+- That no rule which a search leaves out is better than those it tries, that it tries no window
+  larger than yours, and that it goes in the order that wins ties. The tests compare it with listing
+  every rule. src/search.stet has the reasons.
 - That a row's rule is recommended when the stand is run again with that limit, and that a found
   rule has the same figures when it's listed.
 - That a type's limits change no rule's figures, and that "Not acceptable" gives the limit that

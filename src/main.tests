@@ -769,3 +769,52 @@ test "a table of limits may begin with a rule that a type's own limits allow" wi
       """)
   })
 }
+
+test "a search sees that only the second boat's luggage lets anyone ahead" with scenarios {
+  input = `
+    {
+      "parties": [
+        {"name": "day couple", "people": 2, "bags": 0, "share": 1},
+        {"name": "hotel couple", "people": 2, "bags": 2, "share": 1}
+      ],
+      "boats": [{"name": "large", "seats": 4, "bags": 4}, {"name": "small", "seats": 4, "bags": 2}],
+      "search": {"window": 2},
+      "allowed": {"passes": 1}
+    }
+    `
+  with_tool(() => {
+    expect run_command("-", input: input) == CommandResult {
+      stdout: """
+        Per boat
+        Rule                                                Empty seats  Exactly    Gain  Seats filled  Leave full  Spare bags
+        strict order                                             0.2500      1/4  0.0000        93.75%      87.50%      1.1250
+        found: window 2, first, max_people 2, max_passes 1       0.1250      1/8  0.1250        96.88%      93.75%      1.0625
+
+        Empty seats on each boat
+        Rule                                                 large   small
+        strict order                                        0.0000  0.5000
+        found: window 2, first, max_people 2, max_passes 1  0.0000  0.2500
+
+        Chance of being passed over (and the most times it can happen to one party)
+        Rule                                                day couple  hotel couple
+        strict order                                             never         never
+        found: window 2, first, max_people 2, max_passes 1       never     6.45% (1)
+
+        Best rule for each limit on passes
+        Rule                                                Limit  Empty seats    Gain
+        strict order                                            0       0.2500  0.0000
+        found: window 2, first, max_people 2, max_passes 1      1       0.1250  0.1250
+
+        Best rule for each limit on chance
+        Rule                                                Limit  Empty seats    Gain
+        strict order                                        0.00%       0.2500  0.0000
+        found: window 2, first, max_people 2, max_passes 1  6.46%       0.1250  0.1250
+
+        Decimals are rounded from exact fractions, which --exact prints.
+
+        Recommended: found: window 2, first, max_people 2, max_passes 1. It fills 0.1250 more seats per boat than strict order.
+
+        """,
+    }
+  })
+}

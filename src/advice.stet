@@ -2,6 +2,7 @@
 import ./choice
 import ./figures { Figures, measure }
 import ./lines { Line, is_worst_case, scene_after }
+import ./room
 import ./search { Found }
 import ./stand { Count, Rule, Stand, strict_order }
 
@@ -77,6 +78,9 @@ pub fn Advice.new(stand: Stand) -> Advice {
   claim if fails search.TooLarge(_) {
     every rule in stand.rules { measure(stand, rule) returns _ }
   }
+
+  // Asking for a search never loses the report of a stand where nobody could step ahead.
+  claim if fails search.TooLarge(_) { room.could_step_ahead(stand) }
 
   var rules = copy stand.rules, figures = List<Figures>()
   for rule in stand.rules {

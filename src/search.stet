@@ -10,6 +10,7 @@
 //   could might have come second.
 import ./budget { Budget }
 import ./figures { Figures, measure_and_pay }
+import ./room { could_step_ahead }
 import ./stand { Pick, Positive, Rule, Stand, found_prefix }
 import ./tradeoff { Workload }
 
@@ -92,6 +93,9 @@ pub fn find_rules(stand: Stand, listed: [Figures], limits: Budget = Budget()) ->
   }
 
   claim if stand.search is none { succeeds and result.is_empty() }
+
+  // However low the limits, a search isn't refused if there's nothing for it to find.
+  claim if not could_step_ahead(stand) { succeeds }
 
   var found = List<Found>(), budget = limits, comparing = Workload()
   search = stand.search else return found

@@ -1,4 +1,5 @@
 import ./figures { measure }
+import ./model
 import ./samples {
   Sample, SampleOwn, UpToHundred, UpToThree, rule_of, stand_of, with_own, with_rules,
 }
@@ -59,6 +60,17 @@ test "a huge search is solved if nobody could step ahead" {
   couples = stand_of([(2, 0, 1)], [(3, 0)])
   found = search_of(searching(couples, window: Int.max_value(), passes: Int.max_value()))
   expect found.all(tried => tried.rule.window == 2)
+}
+
+test "a search takes no work exactly when the model has nobody step ahead" (sample: Sample) {
+  set_time_limit(120s)
+  taxis = searching(sample.stand(), window: Int.max_value(), passes: Int.max_value())
+  nothing = Budget(steps: 0, bytes: 0)
+  if model.estimate(taxis, rule_of(3)).most_passes.all(most => most == 0) {
+    expect search_of(taxis, nothing) succeeds
+  } else {
+    expect search_of(taxis, nothing) fails TooLarge { .. }
+  }
 }
 
 type UpToWindowThree = Int where 2 <= it <= 3

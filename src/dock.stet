@@ -3,6 +3,8 @@
 // The dispatcher only looks at another party when it could change what happens next. That loads
 // the same boats as always seeing the whole window would, and leaves far fewer situations to solve.
 import ./day { Day, bags_in, people_in, boarding_passes_those_ahead, joining_passes_nobody }
+import ./lines { Line }
+import ./room { could_step_ahead, only_some_fit }
 import ./stand { Count, Party, Rule, Stand }
 
 // A party that the dispatcher has seen. Its kind is its type's position in the stand's list.
@@ -366,6 +368,14 @@ pub proof fn unreached_numbers_change_no_move(stand: Stand, dock: Dock, one: Rul
   require one.window == other.window, one.pick == other.pick
   require dock.allows_the_same(stand, one, other)
   claim dock.next_move(stand, one) == dock.next_move(stand, other)
+}
+
+// This is why a search has nothing to try if each boat has room for all types of party or for none.
+pub proof fn only_the_front_boards(stand: Stand, day: Day, dock: Dock, rule: Rule) {
+  require dock.is_sound(stand, rule), dock.agrees_with(stand, day), not could_step_ahead(stand)
+  claim if dock.next_move(stand, rule) is :board(at) { at == 0 }
+
+  prove not only_some_fit(stand, stand.boats[dock.boat], Line { kinds: day.aboard })
 }
 
 // A stand with the same boats, and parties of the same sizes, has the same next move. So no limit

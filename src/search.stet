@@ -6,8 +6,7 @@
 // - Once a `max_passes` is never reached, a higher one or none changes nothing.
 // - A `max_passes` that's over the loosest limit of any type, or none, is only acceptable if nobody
 //   is passed beyond that limit anyway. Then it acts like the limit itself.
-// - If nobody steps ahead from second place, nobody does from further back, since a party that
-//   could might have come second.
+// - If nobody could ever step ahead, every rule is strict order.
 import ./budget { Budget }
 import ./figures { Figures, measure_and_pay }
 import ./room { could_step_ahead }
@@ -50,12 +49,6 @@ spec fn has_window(found: [Found], stand: Stand, window: Int) -> Bool {
   }
 }
 
-spec fn pass_nobody(found: [Found]) -> Bool {
-  every tried in found {
-    every most in tried.figures.most_passes { most == 0 }
-  }
-}
-
 proof fn more_rules_cover_as_much(found: [Found], more: [Found], stand: Stand, window: Int) {
   claim if has_window(found, stand, window) or has_window(more, stand, window) {
     has_window(found + more, stand, window)
@@ -86,10 +79,8 @@ pub fn find_rules(stand: Stand, listed: [Figures], limits: Budget = Budget()) ->
   claim if succeeds { are_true(result, stand) }
 
   // Nothing is left out but what the top of this file lists, so a search is never cut short.
-  claim if succeeds and stand.search is some(search) {
-    every window in 2..=search.window {
-      has_window(result, stand, window) or window > 2 and pass_nobody(result)
-    }
+  claim if succeeds and stand.search is some(search) and could_step_ahead(stand) {
+    every window in 2..=search.window { has_window(result, stand, window) }
   }
 
   claim if stand.search is none { succeeds and result.is_empty() }
@@ -99,6 +90,8 @@ pub fn find_rules(stand: Stand, listed: [Figures], limits: Budget = Budget()) ->
 
   var found = List<Found>(), budget = limits, comparing = Workload()
   search = stand.search else return found
+  if not room.lets_anyone_ahead(stand) { return found }
+
   for figures in listed { comparing.add(figures) }
   if comparing.steps() > budget.steps { fail too_large_at(1) }
 
@@ -116,7 +109,7 @@ pub fn find_rules(stand: Stand, listed: [Figures], limits: Budget = Budget()) ->
     }
 
     found.append(latest)
-    if found.all(tried => tried.figures.most_passes.all(most => most == 0)) { break }
+    if stand.allowed.loosest_passes() == 0 { break }
   }
 
   found

@@ -58,8 +58,7 @@ test "nothing is tried without a search, with a window of 1, or if no pass is al
 
 test "a huge search is solved if nobody could step ahead" {
   couples = stand_of([(2, 0, 1)], [(3, 0)])
-  found = search_of(searching(couples, window: Int.max_value(), passes: Int.max_value()))
-  expect found.all(tried => tried.rule.window == 2)
+  expect search_of(searching(couples, window: Int.max_value(), passes: Int.max_value())) == []
 }
 
 test "a search takes no work exactly when the model has nobody step ahead" (sample: Sample) {

@@ -818,3 +818,40 @@ test "a search sees that only the second boat's luggage lets anyone ahead" with 
     }
   })
 }
+
+test "a huge search is solved if each type's own limit is 0 passes" with scenarios {
+  searching = small.replace(
+    `"allowed": {"passes": 1}`,
+    `"search": {"window": 1000000}, "allowed": {"passes": 3}`,
+  )
+  input = with_own(with_own(searching, "solo", `{"passes": 0}`), "couple", `{"passes": 0}`)
+  with_tool(() => {
+    expect run_command("-", input: input) == CommandResult {
+      stdout: """
+        Per boat
+        Rule          Empty seats  Exactly    Gain  Seats filled  Leave full  Spare bags
+        strict order       0.2000      1/5  0.0000        90.00%      80.00%      0.0000
+        next               0.0909     1/11  0.1091        95.45%      90.91%      0.0000
+
+        Chance of being passed over (and the most times it can happen to one party)
+        Rule           solo      couple
+        strict order  never       never
+        next          never  14.29% (1)
+
+        Best rule for each limit on passes
+        Rule          Limit  Empty seats    Gain
+        strict order      0       0.2000  0.0000
+
+        Best rule for each limit on chance
+        Rule          Limit  Empty seats    Gain
+        strict order  0.00%       0.2000  0.0000
+
+        Decimals are rounded from exact fractions, which --exact prints.
+
+        Not acceptable: next. "couple" can be passed 1 time, and the limit is 0.
+        Recommended: strict order. No acceptable rule leaves fewer empty seats.
+
+        """,
+    }
+  })
+}

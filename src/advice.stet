@@ -79,8 +79,12 @@ pub fn Advice.new(stand: Stand) -> Advice {
     every rule in stand.rules { measure(stand, rule) returns _ }
   }
 
-  // Asking for a search never loses the report of a stand where nobody could step ahead.
-  claim if fails search.TooLarge(_) { room.could_step_ahead(stand) }
+  // Asking for a search never loses the report if nobody could step ahead, or nobody may be passed.
+  claim if fails search.TooLarge(_) {
+    room.could_step_ahead(stand) and any party in stand.parties {
+      (party.allowed.passes else stand.allowed.general.passes) > 0
+    }
+  }
 
   var rules = copy stand.rules, figures = List<Figures>()
   for rule in stand.rules {

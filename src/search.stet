@@ -86,7 +86,7 @@ pub fn find_rules(stand: Stand, listed: [Figures], limits: Budget = Budget()) ->
   claim if stand.search is none { succeeds and result.is_empty() }
 
   // However low the limits, a search isn't refused if there's nothing for it to find.
-  claim if not could_step_ahead(stand) { succeeds }
+  claim if not could_step_ahead(stand) or stand.allowed.loosest_passes() == 0 { succeeds }
 
   var found = List<Found>(), budget = limits, comparing = Workload()
   search = stand.search else return found

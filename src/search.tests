@@ -1,4 +1,6 @@
+import big { Integer }
 import ./figures { measure }
+import ./fraction { Fraction }
 import ./model
 import ./samples {
   Sample, SampleOwn, UpToHundred, UpToThree, rule_of, stand_of, with_own, with_rules,
@@ -136,6 +138,30 @@ test "comparing the listed rules counts toward the limit, even with a window of 
   limits = Budget(steps: 10_000_000)
   expect find_rules(taxis, listed[..10], limits) succeeds
   expect find_rules(taxis, listed, limits) fails TooLarge { largest_window: none }
+}
+
+type UpToThreeHundred = Int where 0 <= it <= 300
+
+test "listed rules that pass a type too often don't get a search refused" (
+  sample: Sample,
+  passes: UpToThree,
+  own: SampleOwn,
+  count: UpToThreeHundred,
+) {
+  set_time_limit(120s)
+  taxis = with_own(searching(sample.stand(), each(1, 2), passes), own.list())
+  strict = measure(taxis, taxis.rules[0])
+
+  // Each leaves its own number of seats empty, which is a long fraction.
+  long = Integer.from_int(3).pow(10_000)
+  over = List.filled_by(count, i => {
+    kind = i % taxis.parties.size
+    var figures = Figures { ..strict, empty_seats: Fraction(Integer.from_int(1 + i), long) }
+    figures.most_passes[kind] = taxis.allowed.for_kind(kind).passes + 1
+    figures
+  })
+
+  expect find_rules(taxis, [strict] + over, Budget(steps: 50_000_000)) == search_of(taxis)
 }
 
 test "comparing the found rules counts toward the limit" {

@@ -90,9 +90,12 @@ pub fn find_rules(stand: Stand, listed: [Figures], limits: Budget = Budget()) ->
 
   var found = List<Found>(), budget = limits, comparing = Workload()
   search = stand.search else return found
-  if not room.lets_anyone_ahead(stand) { return found }
 
-  for figures in listed { comparing.add(figures) }
+  // Each acceptable rule is then strict order, so a table has one row. Filling that takes less than
+  // each listed rule has already paid for its own figures.
+  if stand.allowed.loosest_passes() == 0 or not room.lets_anyone_ahead(stand) { return found }
+
+  for figures in listed { comparing.add(figures, stand.allowed) }
   if comparing.steps() > budget.steps { fail too_large_at(1) }
 
   // What a window costs doesn't depend on the ones after it, so a search that stopped at the last
@@ -101,7 +104,7 @@ pub fn find_rules(stand: Stand, listed: [Figures], limits: Budget = Budget()) ->
     invariant every done in 2..window { has_window(found, stand, done) }
 
     latest = try_window(stand, window, edit budget) catch _ { fail too_large_at(window) }
-    for tried in latest { comparing.add(tried.figures) }
+    for tried in latest { comparing.add(tried.figures, stand.allowed) }
     if comparing.steps() > budget.steps { fail too_large_at(window) }
 
     prove every done in 2..=window { has_window(found + latest, stand, done) } by {
@@ -109,7 +112,6 @@ pub fn find_rules(stand: Stand, listed: [Figures], limits: Budget = Budget()) ->
     }
 
     found.append(latest)
-    if stand.allowed.loosest_passes() == 0 { break }
   }
 
   found

@@ -198,9 +198,9 @@ fn lowest_to_beat(chosen: Figures, rules: [Figures], lowest: [Count?]) -> Count?
   least
 }
 
-// What it takes to choose a rule and to fill both tables, which grows as rules are added. It
-// doesn't depend on the operator's limits, so making a row's limit their own can't get a search
-// refused.
+// What it takes to choose a rule and to fill both tables, which grows as rules are added. It's no
+// more with a lower limit on passes, and doesn't depend on the limits on chance, so making a row's
+// limit their own can't get a search refused.
 pub type Workload {
   empty_seats: Set<Fraction> = Set(),  // A table has at most one row for each.
   longest: Size = 0,
@@ -210,11 +210,16 @@ pub type Workload {
 
 pub fn Workload.new() -> Workload { Workload {} }
 
-pub fn Workload.add(edit self, rule: Figures) {
+pub fn Workload.add(edit self, rule: Figures, allowed: Allowances) {
+  @steps_to_judge += 200 + 60 * rule.most_passes.size
+
+  // No row allows more passes than the operator does, so such a rule is never compared.
+  if choice.objection(rule, allowed) is some(:too_many_passes(_)) { return }
+
   @empty_seats.add(rule.empty_seats)
   @longest = max(@longest, rule.empty_seats.words())
   @all_words += rule.empty_seats.words()
-  @steps_to_judge += 200 + rule.chance_passed.sum(chance => 60 + 3 * chance.words())
+  @steps_to_judge += rule.chance_passed.sum(chance => 3 * chance.words())
 }
 
 // For each row, every rule is judged by the limits, and compared with another up to three times.

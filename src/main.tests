@@ -855,3 +855,60 @@ test "a huge search is solved if each type's own limit is 0 passes" with scenari
     }
   })
 }
+
+// With max_passes at 2 or 3, the best rule passes a day couple too often.
+test "a search goes on past a max_passes that isn't acceptable" with scenarios {
+  input = `
+    {
+      "parties": [
+        {"name": "day couple", "people": 2, "bags": 1, "share": 2},
+        {"name": "solo", "people": 1, "bags": 1, "share": 1, "allowed": {"passes": 1000000}},
+        {"name": "hotel couple", "people": 2, "bags": 2, "share": 1, "allowed": {"passes": 1000000}}
+      ],
+      "boats": [{"name": "small", "seats": 3, "bags": 3}, {"name": "launch", "seats": 7, "bags": 1}],
+      "search": {"window": 3},
+      "allowed": {"passes": 1}
+    }
+    `
+  with_tool(() => {
+    expect run_command("-", input: input) == CommandResult {
+      stdout: """
+        Per boat
+        Rule                                                  Empty seats          Exactly    Gain  Seats filled  Leave full  Spare bags
+        strict order                                               3.1739            73/23  0.0000        36.52%      17.39%      0.6957
+        found: window 3, largest, max_people 2, max_passes 4       2.8280  5107033/1805912  0.3460        43.44%      25.94%      0.4485
+
+        Empty seats on each boat
+        Rule                                                   small  launch
+        strict order                                          0.6522  5.6957
+        found: window 3, largest, max_people 2, max_passes 4  0.4812  5.1747
+
+        Chance of being passed over (and the most times it can happen to one party)
+        Rule                                                  day couple       solo  hotel couple
+        strict order                                               never      never         never
+        found: window 3, largest, max_people 2, max_passes 4  23.46% (1)  2.56% (1)    70.62% (4)
+
+        Best rule for each limit on passes
+        Rule                                                  Limit  Empty seats    Gain
+        strict order                                              0       3.1739  0.0000
+        found: window 3, largest, max_people 2, max_passes 4      1       2.8280  0.3460
+
+        Best rule for each limit on chance
+        Rule                                                   Limit  Empty seats    Gain
+        strict order                                           0.00%       3.1739  0.0000
+        found: window 2, first, max_people 1, max_passes 1    14.64%       3.1231  0.0508
+        found: window 2, first, max_people 1, max_passes 2    14.66%       3.1199  0.0540
+        found: window 3, first, max_people 1, max_passes 1    32.49%       3.1021  0.0719
+        found: window 2, first, max_people 2, max_passes 1    48.61%       2.9855  0.1884
+        found: window 2, first, max_people 2, max_passes 2    49.82%       2.9454  0.2285
+        found: window 3, first, max_people 2, max_passes 4    70.46%       2.8378  0.3361
+        found: window 3, largest, max_people 2, max_passes 4  70.63%       2.8280  0.3460
+
+        Decimals are rounded from exact fractions, which --exact prints.
+
+        Recommended: found: window 3, largest, max_people 2, max_passes 4. It fills 0.3460 more seats per boat than strict order.
+
+        """,
+    }
+  })
+}

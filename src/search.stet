@@ -8,6 +8,7 @@
 //   is passed beyond that limit anyway. Then it acts like the limit itself.
 // - If nobody could ever step ahead, every rule is strict order.
 import ./budget { Budget }
+import ./choice { are_few_enough }
 import ./figures { Figures, measure_and_pay }
 import ./room { could_step_ahead }
 import ./stand { Pick, Positive, Rule, Stand, found_prefix }
@@ -77,6 +78,11 @@ pub fn TooLarge.message(self) -> Text {
 // enough to compare them with each other and with the listed rules.
 pub fn find_rules(stand: Stand, listed: [Figures], limits: Budget = Budget()) -> List<Found> {
   claim if succeeds { are_true(result, stand) }
+
+  // No row of a table could have a rule that passes some type too often, so none is solved.
+  claim if succeeds {
+    every tried in result { are_few_enough(tried.figures.most_passes, stand.allowed) }
+  }
 
   // Nothing is left out but what the top of this file lists, so a search is never cut short.
   claim if succeeds and stand.search is some(search) and could_step_ahead(stand) {

@@ -125,6 +125,33 @@ test "a search that's solved is still solved with a lower limit on passes, or an
   expect search_of(with_rules(taxis, [], own, search_window: 3), limits) succeeds
 }
 
+type CoachSeats = Int where 10 <= it <= 30
+type OneOrTwo = Int where 1 <= it <= 2
+
+// A coach party needs a whole boat, so solos pass it as often as any rule lets them.
+test "loose limits that allow no more rules add little to a search's work" (
+  sample: Sample,
+  seats: CoachSeats,
+  passes: OneOrTwo,
+  are_loose: [Bool; 4],
+) {
+  set_time_limit(120s)
+  drawn =
+    sample.stand().parties.map(party => (Int(party.people), Int(party.bags), Int(party.share)))
+  parties: List<(Int, Int, Int)> = [(seats, 0, 1), (1, 0, 1)]
+  tight = searching(stand_of(parties + drawn, [(seats, 3)]), window: 2, passes)
+  var left = Budget()
+  expected = try_window(tight, 2, edit left)
+
+  var own: List<OwnAllowance> = [OwnAllowance {}]
+  for is_loose in are_loose {
+    own.push(if is_loose { OwnAllowance { passes: 1_000_000 } } else { OwnAllowance {} })
+  }
+
+  limits = Budget(steps: 5 * (Budget().steps - left.steps))
+  expect search_of(with_own(tight, own), limits) == expected
+}
+
 test "the limit is on all of the rules together" {
   taxis = searching(stand_of([(1, 0, 1), (2, 0, 1)], [(2, 0)]), window: 10, passes: 1)
   limits = each(Budget(steps: 3_000_000), Budget(bytes: 30_000))

@@ -1,11 +1,12 @@
 // What one rule does in the long run, when the line never empties.
 import big { Integer, Nat }
-import ./budget { Budget }
+import ./budget { Budget, Exhausted }
 import ./chain { Chain }
+import ./choice { are_few_enough }
 import ./dock { Departure }
 import ./fraction { Fraction }
 import ./lines
-import ./pattern { Outcome, Pattern, Step }
+import ./pattern { Outcome, OverLimit, Pattern, Step }
 import ./stand { Count, Rule, Stand }
 
 pub data Figures {
@@ -199,15 +200,28 @@ fn Tally.chance_passed(self, kind: Size) -> Fraction {
 pub fn measure(stand: Stand, rule: Rule, limits: Budget = Budget()) -> Figures {
   claim if succeeds { result.are_true_of(stand, rule) }
 
+  // A rule is measured whether or not it's acceptable.
+  claim if fails { fails Exhausted }
+
   var budget = limits
   measure_and_pay(stand, rule, edit budget)
 }
 
-// Like `measure`, for a caller that needs to know what's left of the budget.
-pub fn measure_and_pay(stand: Stand, rule: Rule, edit budget: Budget) -> Figures {
+// Like `measure`, for a caller that needs to know what's left of the budget. It can be asked to
+// give up on a rule as soon as that passes some party more often than its type's limit.
+pub fn measure_and_pay(
+  stand: Stand,
+  rule: Rule,
+  edit budget: Budget,
+  stops_over_limit: Bool = false,
+) -> Figures {
   claim if succeeds { result.are_true_of(stand, rule) }
+  claim if succeeds and stops_over_limit { are_few_enough(result.most_passes, stand.allowed) }
+  claim if fails OverLimit(over) {
+    stops_over_limit and lines.breaks_limit_within(stand, rule, over.most_passes)
+  }
 
-  found = pattern.explore(stand, rule, edit budget).merged(edit budget)
+  found = pattern.explore(stand, rule, edit budget, stops_over_limit).merged(edit budget)
   prove found.predicts(stand, rule) and found.reaches_every_state(stand)
   tally = tally_long_run(stand, found, edit budget)
   spec run = tally.run

@@ -69,3 +69,16 @@ pub spec fn is_worst_case(stand: Stand, rule: Rule, most_passes: [Count]) -> Boo
     and bounds_every_line(stand, rule, most_passes)
     and are_reached(stand, rule, most_passes)
 }
+
+// Whether some line has a party that's passed more often than its type's limit, though nobody in
+// that line is passed more than the most for its kind.
+pub spec fn breaks_limit_within(stand: Stand, rule: Rule, most_passes: [Count]) -> Bool {
+  any line: Line {
+    scene_after(stand, rule, line.kinds) is some(scene)
+      and scene.day.is_within(most_passes)
+      and any ticket, kind in line.kinds {
+        scene.day.times_passed(ticket)
+          > (stand.parties[kind].allowed.passes else stand.allowed.general.passes)
+      }
+  }
+}

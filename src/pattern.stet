@@ -4,9 +4,12 @@ part proofs/pattern
 
 import ./budget { Budget, steps_to_find }
 import ./chain { Chain }
+import ./choice { are_few_enough }
 import ./day { Day }
 import ./dock { Arrival, Departure, Dock, Events, Waiting, carries_on }
-import ./lines { Line, Scene, are_reached, can_be_passed, is_worst_case, scene_after }
+import ./lines {
+  Line, Scene, are_reached, breaks_limit_within, can_be_passed, is_worst_case, scene_after,
+}
 import ./stand { Count, Rule, Stand }
 
 // What's counted when a party comes into view.
@@ -105,8 +108,13 @@ spec fn Search.is_complete(self, stand: Stand, rule: Rule) -> Bool {
     }
 }
 
-// Follows every possible line, starting from an empty dock.
-fn search(stand: Stand, rule: Rule, edit budget: Budget) -> Search {
+// A line passed some party more often than its type's limit, and no more lines were followed.
+pub data OverLimit {
+  most_passes: List<Count>,  // for each kind, in the lines that were followed
+}
+
+// Follows every possible line, starting from an empty dock. The shorter lines come first.
+fn search(stand: Stand, rule: Rule, edit budget: Budget, stops_over_limit: Bool) -> Search {
   // No line leads out of the docks that were found, so no line has a worse case than was found.
   claim if succeeds { result.is_complete(stand, rule) }
   claim if succeeds {
@@ -114,20 +122,24 @@ fn search(stand: Stand, rule: Rule, edit budget: Budget) -> Search {
   }
 
   claim if succeeds { is_worst_case(stand, rule, result.most_passes) }
+  claim if succeeds and stops_over_limit { are_few_enough(result.most_passes, stand.allowed) }
+  claim if fails OverLimit(over) {
+    stops_over_limit and breaks_limit_within(stand, rule, over.most_passes)
+  }
 
   var found = Search { docks: Set(), most_passes: List<Count>.filled(stand.parties.size, 0) }
   var done = 0
   found.docks.add(Dock {})
   spec nobody = Line { kinds: [] }
   prove scene_after(stand, rule, nobody.kinds) is some(scene) and scene.dock == Dock {}
-  prove can_happen(stand, rule, Dock {})
+  prove can_happen_within(stand, rule, Dock {}, found.most_passes)
   while done < found.docks.size {
     invariant 0 <= done <= found.docks.size
       and found.docks.size > 0
       and found.docks.key_at(0) == Dock {}
     invariant found.most_passes.size == stand.parties.size
     invariant every dock in found.docks {
-      dock.is_sound(stand, rule) and can_happen(stand, rule, dock)
+      dock.is_sound(stand, rule) and can_happen_within(stand, rule, dock, found.most_passes)
     }
 
     invariant are_reached(stand, rule, found.most_passes)
@@ -139,7 +151,7 @@ fn search(stand: Stand, rule: Rule, edit budget: Budget) -> Search {
       invariant done < found.docks.size and found.docks.key_at(0) == Dock {}
       invariant found.most_passes.size == stand.parties.size
       invariant every dock in found.docks {
-        dock.is_sound(stand, rule) and can_happen(stand, rule, dock)
+        dock.is_sound(stand, rule) and can_happen_within(stand, rule, dock, found.most_passes)
       }
 
       invariant are_reached(stand, rule, found.most_passes)
@@ -150,15 +162,27 @@ fn search(stand: Stand, rule: Rule, edit budget: Budget) -> Search {
       invariant found.has_followed(stand, rule, found.docks.key_at(done), kind)
 
       arrival = found.docks.key_at(done).after(stand, rule, kind)
-      proof line_extends(stand, rule, found.docks.key_at(done), kind, arrival)
+      spec before = found.most_passes
       raise_to_cover(edit found.most_passes, arrival.events.boarded)
 
       // Those who wait will board with at least these passes, so this changes no worst case. But
       // with it, the bound doesn't depend on their ever boarding.
       raise_to_cover(edit found.most_passes, arrival.dock.line)
+      prove every dock in found.docks {
+        can_happen_within(stand, rule, dock, found.most_passes)
+      } by {
+        higher_counts_still_hold(stand, rule, dock, before, found.most_passes)
+      }
+
+      proof line_extends(stand, rule, found.docks.key_at(done), kind, arrival, found.most_passes)
       budget.spend(steps: steps_to_follow(stand, found.docks.key_at(done), arrival.events))
       bytes = bytes_to_keep(stand, arrival.dock)
       if found.docks.add(arrival.dock) { budget.spend(bytes: bytes) }
+      if stops_over_limit
+          and (is_any_over_limit(stand, arrival.events.boarded)
+            or is_any_over_limit(stand, arrival.dock.line)) {
+        fail OverLimit { most_passes: found.most_passes }
+      }
     }
 
     done += 1
@@ -171,6 +195,10 @@ fn search(stand: Stand, rule: Rule, edit budget: Budget) -> Search {
   }
 
   found
+}
+
+fn is_any_over_limit(stand: Stand, parties: [Waiting]) -> Bool {
+  parties.any(party => party.passes > stand.allowed.for_kind(party.kind).passes)
 }
 
 // Each move looks at the line and at each type of party. This pays for `explore` to follow it too.
@@ -202,13 +230,23 @@ fn raise_to_cover(edit most_passes: [Count], parties: [Waiting]) {
 }
 
 // State 0 is the empty dock.
-pub fn explore(stand: Stand, rule: Rule, edit budget: Budget) -> Pattern {
+pub fn explore(
+  stand: Stand,
+  rule: Rule,
+  edit budget: Budget,
+  stops_over_limit: Bool = false,
+) -> Pattern {
   claim if succeeds { is_worst_case(stand, rule, result.most_passes) }
   claim if succeeds {
     result.predicts(stand, rule) and result.reaches_every_state(stand)
   }
 
-  found = search(stand, rule, edit budget)
+  claim if succeeds and stops_over_limit { are_few_enough(result.most_passes, stand.allowed) }
+  claim if fails OverLimit(over) {
+    stops_over_limit and breaks_limit_within(stand, rule, over.most_passes)
+  }
+
+  found = search(stand, rule, edit budget, stops_over_limit)
   var steps = List<List<Step>>(), outcomes = Map<Outcome, ()>()
   for state in 0..found.docks.size {
     invariant steps.size == state and every earlier, row in steps {

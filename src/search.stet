@@ -7,11 +7,17 @@
 // - A `max_passes` that's over the loosest limit of any type, or none, is only acceptable if nobody
 //   is passed beyond that limit anyway. Then it acts like the limit itself.
 // - If nobody could ever step ahead, every rule is strict order.
+//
+// No row of a table could have a rule that passes some type too often, so a rule is dropped at the
+// first line that does. A higher `max_passes` may still be acceptable, since it serves that line in
+// another way. But if nobody in the line had reached `max_passes`, all higher ones are dropped too.
 import ./budget { Budget }
 import ./choice { are_few_enough }
 import ./figures { Figures, measure_and_pay }
+import ./lines { breaks_limit_within }
+import ./pattern { OverLimit }
 import ./room { could_step_ahead }
-import ./stand { Pick, Positive, Rule, Stand, found_prefix }
+import ./stand { Count, Pick, Positive, Rule, Stand, found_prefix }
 import ./tradeoff { Workload }
 
 pub data Found { rule: Rule, figures: Figures }
@@ -20,15 +26,34 @@ pub spec fn are_true(found: [Found], stand: Stand) -> Bool {
   every tried in found { tried.figures.are_true_of(stand, tried.rule) }
 }
 
-// Whether this is the rule with those numbers, or only has a lower `max_passes` that nobody
-// reaches.
-spec fn Found.stands_for(self, window: Int, pick: Pick, people: Int, passes: Int) -> Bool {
-  @rule.window == window
-    and @rule.pick == pick
-    and @rule.max_people is some(own_people)
+spec fn pass_nobody_too_often(found: [Found], stand: Stand) -> Bool {
+  every tried in found { are_few_enough(tried.figures.most_passes, stand.allowed) }
+}
+
+// Whether this is the rule with those numbers, or only has a lower `max_passes` that none of these
+// counts reaches.
+spec fn stands_for(
+  rule: Rule,
+  most_passes: [Count],
+  window: Int,
+  pick: Pick,
+  people: Int,
+  passes: Int,
+) -> Bool {
+  rule.window == window
+    and rule.pick == pick
+    and rule.max_people is some(own_people)
     and own_people == people
-    and @rule.max_passes is some(own)
-    and (own == passes or own < passes and every most in @figures.most_passes { most < own })
+    and rule.max_passes is some(own)
+    and (own == passes or own < passes and every most in most_passes { most < own })
+}
+
+// Whether some line shows that the rule with those numbers passes a party too often.
+spec fn is_ruled_out(stand: Stand, window: Int, pick: Pick, people: Int, passes: Int) -> Bool {
+  any trial: Trial {
+    breaks_limit_within(stand, trial.rule, trial.most_passes)
+      and stands_for(trial.rule, trial.most_passes, window, pick, people, passes)
+  }
 }
 
 spec fn has_each_max_passes(
@@ -39,7 +64,9 @@ spec fn has_each_max_passes(
   people: Int,
 ) -> Bool {
   every passes in 1..=stand.allowed.loosest_passes() {
-    any tried in found { tried.stands_for(window, pick, people, passes) }
+    is_ruled_out(stand, window, pick, people, passes) or any tried in found {
+      stands_for(tried.rule, tried.figures.most_passes, window, pick, people, passes)
+    }
   }
 }
 
@@ -80,9 +107,7 @@ pub fn find_rules(stand: Stand, listed: [Figures], limits: Budget = Budget()) ->
   claim if succeeds { are_true(result, stand) }
 
   // No row of a table could have a rule that passes some type too often, so none is solved.
-  claim if succeeds {
-    every tried in result { are_few_enough(tried.figures.most_passes, stand.allowed) }
-  }
+  claim if succeeds { pass_nobody_too_often(result, stand) }
 
   // Nothing is left out but what the top of this file lists, so a search is never cut short.
   claim if succeeds and stand.search is some(search) and could_step_ahead(stand) {
@@ -125,7 +150,9 @@ pub fn find_rules(stand: Stand, listed: [Figures], limits: Budget = Budget()) ->
 
 fn try_window(stand: Stand, window: Positive, edit budget: Budget) -> List<Found> {
   claim if succeeds {
-    are_true(result, stand) and has_window(result, stand, window)
+    are_true(result, stand)
+      and pass_nobody_too_often(result, stand)
+      and has_window(result, stand, window)
   }
 
   var sizes = stand.parties.map(party => party.people).sorted(), found = List<Found>()
@@ -155,17 +182,18 @@ fn try_each_max_passes(
   edit budget: Budget,
 ) -> List<Found> {
   claim if succeeds {
-    are_true(result, stand) and has_each_max_passes(result, stand, window, pick, max_people)
+    are_true(result, stand)
+      and pass_nobody_too_often(result, stand)
+      and has_each_max_passes(result, stand, window, pick, max_people)
   }
 
   var found = List<Found>()
   for max_passes in 1..=stand.allowed.loosest_passes() {
     name = "{found_prefix} window {window}, {pick.name}, max_people {max_people}, "
       + "max_passes {max_passes}"
-    tried = try_rule(stand, Rule { name, window, max_people, max_passes, pick }, edit budget)
-    is_reached = tried.figures.most_passes.any(most => most >= max_passes)
-    found.push(tried)
-    if not is_reached { break }
+    trial = try_rule(stand, Rule { name, window, max_people, max_passes, pick }, edit budget)
+    if trial.figures is some(figures) { found.push(Found { rule: trial.rule, figures }) }
+    if trial.most_passes.all(most => most < max_passes) { break }
   }
 
   found
@@ -174,16 +202,35 @@ fn try_each_max_passes(
 // This covers finding a prime, which is too little for one rule's own budget to count.
 const steps_to_begin = 300_000
 
+data Trial {
+  rule: Rule,
+  most_passes: List<Count>,  // for each kind, in the lines that were followed
+  figures: Figures?,         // none if one of those lines passed a party too often
+}
+
 // A rule's tables are gone once it's measured, so only its figures take room from the next rule.
-fn try_rule(stand: Stand, rule: Rule, edit budget: Budget) -> Found {
+//
+// A lower limit on passes drops a rule no later, and with no higher counts. So it never adds work.
+fn try_rule(stand: Stand, rule: Rule, edit budget: Budget) -> Trial {
+  claim if succeeds { result.rule == rule }
   claim if succeeds {
-    result.rule == rule and result.figures.are_true_of(stand, rule)
+    if result.figures is some(figures) {
+      figures.are_true_of(stand, rule)
+        and figures.most_passes == result.most_passes
+        and are_few_enough(figures.most_passes, stand.allowed)
+    } else {
+      breaks_limit_within(stand, rule, result.most_passes)
+    }
   }
 
   var left = copy budget
-  figures = measure_and_pay(stand, rule, edit left)
+  figures = measure_and_pay(stand, rule, edit left, stops_over_limit: true) catch OverLimit(over) {
+    budget.spend(steps: steps_to_begin + budget.steps - left.steps)
+    return Trial { rule, most_passes: over.most_passes, figures: none }
+  }
+
   budget.spend(steps: steps_to_begin + budget.steps - left.steps, bytes: bytes_to_keep(figures))
-  Found { rule, figures }
+  Trial { rule, most_passes: figures.most_passes, figures }
 }
 
 fn bytes_to_keep(figures: Figures) -> i128 {

@@ -35,11 +35,11 @@ test "max_passes goes no higher than the first that's never reached" {
   expect search_of(taxis).filter_map(found => found.rule.max_passes).max() == 4
 }
 
-test "max_passes goes up to the loosest limit that applies to any type" {
+test "max_passes goes up to the limit of the type that's passed, however loose the other's" {
   (general, solos, fours, expected) = each(
     (0, none, some(3), 3),
-    (1, some(2), none, 2),
-    (3, none, some(1), 3),
+    (1, some(2), none, 1),
+    (3, none, some(1), 1),
     (3, some(1), some(2), 2),
     (3, some(0), some(0), 0),
   )
@@ -75,6 +75,34 @@ test "a search takes no work exactly when the model has nobody step ahead" (samp
 }
 
 type UpToWindowThree = Int where 2 <= it <= 3
+
+test "a search keeps just the rules that measuring each in full shows to be within the limits" (
+  sample: Sample,
+  window: UpToWindowThree,
+  passes: UpToThree,
+  are_loose: [Bool; 3],
+) {
+  set_time_limit(120s)
+  own = are_loose.map(is_loose => OwnAllowance {
+    passes: if is_loose { 1_000_000 } else { passes },
+  })
+
+  taxis = with_own(searching(sample.stand(), window, passes), own)
+  found = search_of(taxis)
+  for uncapped in model.every_rule(window, 4, 0) {
+    if uncapped.max_passes is not none { continue }
+    if not taxis.parties.any(party => uncapped.max_people == party.people) { continue }
+
+    worst = measure(taxis, uncapped).most_passes.max() else panic("there's a party")
+    for max_passes in 1..=worst {
+      rule = Rule { ..uncapped, max_passes }
+      figures = measure(taxis, rule)
+      is_within = every kind, most in figures.most_passes { are_loose[kind] or most <= passes }
+      kept = found.first_where(tried => Rule { ..tried.rule, name: rule.name } == rule)
+      expect kept?.figures == if is_within { some(figures) } else { none }
+    }
+  }
+}
 
 test "a found rule has the same figures when it's listed" (
   sample: Sample,

@@ -7,25 +7,50 @@ spec fn can_happen(stand: Stand, rule: Rule, dock: Dock) -> Bool {
   }
 }
 
-spec fn can_all_happen(stand: Stand, rule: Rule, parties: [Waiting]) -> Bool {
-  every party in parties { can_be_passed(stand, rule, party.kind, party.passes) }
+// Whether some line leads to this dock, and passes nobody more than the most for its kind.
+spec fn can_happen_within(stand: Stand, rule: Rule, dock: Dock, most_passes: [Count]) -> Bool {
+  any line: Line {
+    scene_after(stand, rule, line.kinds) is some(scene)
+      and scene.dock == dock
+      and scene.day.is_within(most_passes)
+  }
 }
 
-spec fn arrival_can_happen(stand: Stand, rule: Rule, next: Arrival) -> Bool {
-  can_happen(stand, rule, next.dock)
-    and can_all_happen(stand, rule, next.dock.line)
-    and can_all_happen(stand, rule, next.events.boarded)
+spec fn can_all_happen(stand: Stand, rule: Rule, parties: [Waiting], most_passes: [Count]) -> Bool {
+  every party in parties {
+    can_be_passed(stand, rule, party.kind, party.passes)
+      and if party.passes > stand.allowed.for_kind(party.kind).passes {
+        breaks_limit_within(stand, rule, most_passes)
+      }
+  }
+}
+
+spec fn arrival_can_happen(stand: Stand, rule: Rule, next: Arrival, most_passes: [Count]) -> Bool {
+  can_happen_within(stand, rule, next.dock, most_passes)
+    and can_all_happen(stand, rule, next.dock.line, most_passes)
+    and can_all_happen(stand, rule, next.events.boarded, most_passes)
 }
 
 // The line that leads to a dock, with one more party, leads to whatever follows that dock.
-proof fn line_extends(stand: Stand, rule: Rule, dock: Dock, kind: Size, next: Arrival) {
-  require dock.is_sound(stand, rule), kind < stand.parties.size, can_happen(stand, rule, dock)
+proof fn line_extends(
+  stand: Stand,
+  rule: Rule,
+  dock: Dock,
+  kind: Size,
+  next: Arrival,
+  most_passes: [Count],
+) {
+  require dock.is_sound(stand, rule), kind < stand.parties.size
+  require can_happen_within(stand, rule, dock, most_passes)
   require dock.after(stand, rule, kind) returns _, dock.after(stand, rule, kind) == next
-  claim arrival_can_happen(stand, rule, next)
+  require are_within(next.events.boarded, most_passes), are_within(next.dock.line, most_passes)
+  claim arrival_can_happen(stand, rule, next, most_passes)
 
   prove every line: Line {
-    if scene_after(stand, rule, line.kinds) is some(before) and before.dock == dock {
-      arrival_can_happen(stand, rule, next)
+    if scene_after(stand, rule, line.kinds) is some(before)
+        and before.dock == dock
+        and before.day.is_within(most_passes) {
+      arrival_can_happen(stand, rule, next, most_passes)
     }
   } by {
     if scene_after(stand, rule, line.kinds) is some(before) {
@@ -33,12 +58,28 @@ proof fn line_extends(stand: Stand, rule: Rule, dock: Dock, kind: Size, next: Ar
       day = before.day.after_joining(kind).after_moves(next.events.moves)
       prove scene_after(stand, rule, longer.kinds) == Scene { dock: next.dock, day }
       prove carries_on(stand, before.day, kind, next.dock, next.events)
+      stays_covered(stand, most_passes, before.day, day, next)
 
       prove every at, party in next.events.boarded {
         can_be_passed(stand, rule, party.kind, party.passes)
       }
+
+      prove can_all_happen(stand, rule, next.events.boarded, most_passes)
+      prove can_all_happen(stand, rule, next.dock.line, most_passes)
     }
   }
+}
+
+proof fn higher_counts_still_hold(
+  stand: Stand,
+  rule: Rule,
+  dock: Dock,
+  low: [Count],
+  high: [Count],
+) {
+  require can_happen_within(stand, rule, dock, low), low.size == high.size
+  require every kind, most in low { most <= high[kind] }
+  claim can_happen_within(stand, rule, dock, high)
 }
 
 proof fn search_covers_line(stand: Stand, rule: Rule, found: Search, line: Line) {

@@ -74,10 +74,12 @@ grow types 50 100
 grow boats 200 50
 grow unused_boats 10000 100
 
-# Takes a name, the parties and boats as `stand` does, and the limit on passes.
+# Takes a name, the parties and boats as `stand` does, the limit on passes, and the number of any
+# type of party that has no real limit.
 search() {
   stand "$2" "$3" '"window": 1' |
-    sed "s/{\"passes\": 1}/{\"passes\": $4}, \"search\": {\"window\": 1000000000}/" > "$dir/stand.json"
+    sed "s/{\"passes\": 1}/{\"passes\": $4}, \"search\": {\"window\": 1000000000}/
+      s/\"${5:-none}\", \"people\": [0-9]*,/& \"allowed\": {\"passes\": 1000000},/" > "$dir/stand.json"
   code=0
   env time -q -f '%e %M' -o "$dir/used" timeout $max_seconds_per_rule \
     "$PROGRAM" --exact "$dir/stand.json" > /dev/null 2> "$dir/err" || code=$?
@@ -97,3 +99,7 @@ search seats "$pairs" 3000,0 2
 search types "$(mix 200)" 10,12 2
 search sizes "$(seq -f '%g,0,1' 60)" 60,0 1000000
 search boats "$airport" "$(repeat 100 10,12)" 2
+search 'groups wait' "$airport" 10,12 2 5
+search 'each rule dropped' "$pairs" 2,0 0 1
+search 'dropped late' '1,0,1 3,0,1 400,0,1' 400,0 1 3
+search 'dropped among many types' "$(mix 200)" 10,12 0 1

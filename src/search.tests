@@ -121,18 +121,20 @@ type Allowed = Int where 0 <= it <= 60
 test "a refusal names the largest window that would be solved" (
   sample: Sample,
   passes: UpToThree,
+  own: SampleOwn,
   allowed: Allowed,
 ) {
   set_time_limit(120s)
+  taxis = with_own(sample.stand(), own.list())
   limits = each(Budget(steps: allowed * 300_000), Budget(bytes: allowed * 2_000))
-  _ = search_of(searching(sample.stand(), Int.max_value(), passes), limits) catch refusal {
+  _ = search_of(searching(taxis, Int.max_value(), passes), limits) catch refusal {
     if refusal.largest_window is some(window) {
-      largest = searching(sample.stand(), window, passes)
+      largest = searching(taxis, window, passes)
       expect window >= 2
       expect search_of(largest, limits) == search_of(largest)
     }
 
-    next = searching(sample.stand(), (refusal.largest_window else 1) + 1, passes)
+    next = searching(taxis, (refusal.largest_window else 1) + 1, passes)
     expect search_of(next, limits) fails TooLarge { .. }
     return
   }

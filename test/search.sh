@@ -79,3 +79,7 @@ grep -q '^Recommended: found: window 3, largest, max_people 4, max_passes 9\. It
 search 5 2 35 '{"passes": 5, "percent": 50}'
 cat out
 grep -q '^Recommended: largest of 3\. It fills 0\.7533 ' out
+
+# With no real limit for the groups, the window can be as large as it can without theirs.
+search 6 2 50 '{"passes": 1000000}'
+grep -q '^Recommended: largest of 3\. It fills 0\.7533 ' out

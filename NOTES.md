@@ -11,7 +11,8 @@ None.
 3. Under the recommended rule, no party can be passed more often than the limit that applies to its
    type: its own, or else the operator's.
 4. No acceptable rule leaves fewer empty seats than the recommended one. With a search, that covers
-   every rule that I could write with a window up to the search's.
+   every rule that I could write with a window up to the search's, and each row of the tables of
+   limits too.
 5. A party that no boat can carry is rejected before anything is solved.
 6. The figures are exact for a line that never empties. They're rounded only to be printed.
 7. A chance that the report says is over a limit is printed as a larger number than that limit.
@@ -23,6 +24,8 @@ None.
 11. If I list a found rule myself, it has the same figures.
 12. A type's limits change which rules are acceptable, and never who boards under a rule, or its
     figures.
+13. If every type is held to 0 passes, or nobody could ever step ahead, a stand that's solved
+    without a search is solved with one, whatever its window.
 
 ## Other rules that a user would notice
 
@@ -63,8 +66,7 @@ None.
   recommended.
 - The search comes after the listed rules, and has one limit for all of its work. Its refusal names
   the largest search window of 2 or more that would be solved, if there is one.
-- A search is solved whatever its window if every type is held to 0 passes, or if nobody could ever
-  step ahead.
+- A limit on chance never saves a search any work, even at 0%. Only the limits on passes do.
 - An unknown field in the input is an error, so that a misspelled limit isn't ignored.
 - In a type's `allowed`, a number that's `null` is left out, so the type is held to the operator's.
 - A share is at least 1, and the shares have to add up to less than 2^63.

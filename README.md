@@ -155,12 +155,20 @@ water-taxis: the search is too large to solve: the largest search window that wo
 
 | Search | Solved | Refused |
 |-|-|-|
-| The airport example | A window of 6, in 5 s | 7 |
-| The same, with `passes` at 1000000 | A window of 4, in 3 s | 5 |
-| The same, with `passes` at 2 and the groups' own at 5 | A window of 5, in 6 s | 6 |
-| examples/search.json | A window of 279, in 8 s | 280 |
+| The airport example | A window of 6, in 3 s | 7 |
+| The same, with `passes` at 1000000 | A window of 4, in 2 s | 5 |
+| The same, with `passes` at 2 and any one type's own at 1000000 | A window of 6, in 3 s | 7 |
+| examples/search.json | A window of 279, in 5 s | 280 |
 
-A search's work grows with the loosest limit on passes that applies to any type.
+A search's work grows with the rules that keep every type within its limit on passes. It drops any
+other rule at the first line that passes someone too often, so a loose limit for one type usually
+costs little unless it allows more rules. Dropping a rule isn't free, though, and a large enough
+window is still refused. A listed rule that passes someone too often is measured and shown, but the
+search doesn't have to compare it.
+
+A search is **never refused**, whatever its window, if every type is held to 0 passes. Nor is it if
+nobody could ever step ahead, which is when no boat ever has room for one type of party and not for
+another.
 
 ## What's proved, and what's only checked
 
@@ -188,11 +196,14 @@ The claims about passes and boats are stated on a record of the day that numbers
 - By those figures, the recommended rule is acceptable, and no acceptable rule that was listed or
   tried leaves fewer empty seats. A tie goes to the milder worst case. If that's tied too, strict
   order comes first, then the listed rules in order, and then the found ones in the order tried.
-- A search that isn't refused tries each window, either `pick`, each size of party as `max_people`,
-  and each `max_passes` from 1 to the loosest limit that applies to any type. It only leaves out a
-  `max_passes` above one that nobody reaches, and the windows above 2 if none of the rules that it
-  tried passes anybody. All that's said here of a rule's worst case and figures holds for these
-  rules too.
+- A search is never refused if every type is held to 0 passes, or if no load leaves any boat with
+  room for one type of party and not for another. In that second case, no rule's next move is ever
+  to call a party forward.
+- Any other search that isn't refused tries each window, either `pick`, each size of party as
+  `max_people`, and each `max_passes` from 1 to the loosest limit that applies to any type. It drops
+  a rule exactly when some line passes a party more often than its type's limit. It only leaves out
+  a `max_passes` if a lower one is never reached, or isn't reached in a line that breaks a limit.
+  All that's said here of a rule's worst case and figures holds for the rules that it keeps.
 - Changing `max_people` doesn't change the next move if the same types of party are within it. Nor
   does raising or dropping a `max_passes` that nobody in the line has reached.
 - Each row in a table of limits has the best rule at its limit, of those listed or tried, with each
@@ -220,6 +231,8 @@ nothing else.
 - That no rule which a search leaves out is better than those it tries, that it tries no window
   larger than yours, and that it goes in the order that wins ties. The tests compare it with listing
   every rule. src/search.stet has the reasons.
+- That somebody can step ahead whenever a load leaves room for only some types, and that a dropped
+  rule costs a search little.
 - That a row's rule is recommended when the stand is run again with that limit, and that a found
   rule has the same figures when it's listed.
 - That a type's limits change no rule's figures, and that "Not acceptable" gives the limit that

@@ -34,8 +34,6 @@ None.
 - A party is rejected only if no boat can carry it. One that fits just the larger boats waits for
   one of those.
 - Boats come in turn, in the order listed.
-- Each party is drawn from the mix afresh, so a coach that unloads ten couples at once isn't
-  modeled.
 - Between rules that leave exactly as many seats empty, the one with the milder worst case wins,
   and then the one listed first. So a rule that gains nothing loses to strict order. Found rules
   come after the listed ones: the smaller window, `first` before `largest`, the lower `max_people`,

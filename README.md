@@ -31,6 +31,12 @@ A JSON file, or `-` for standard input:
 A `share` is a whole number that says how often that type of party comes, such as a percentage or a
 count from a survey. Boats come in turn, in the order listed. `rules` may be left out.
 
+Each party is taken to be **drawn from the mix afresh**, whoever came before it. If like parties
+come together, as when a coach unloads ten couples, the figures can be well off, and that includes
+the gains and the chances of being passed. In a simulation of the airport example where half of the
+parties just repeat the type before them, "largest of 3" gains about 0.52 seats a boat, and not
+0.75. The worst cases hold even then, since they cover every order in which the parties could come.
+
 The party at the front boards whenever it fits. If it doesn't, the rule may call forward one that
 does. That passes over everyone ahead of it once, and the line moves up. The boat leaves when nobody
 can board.

@@ -375,6 +375,7 @@ pub proof fn only_the_front_boards(stand: Stand, day: Day, dock: Dock, rule: Rul
   require dock.is_sound(stand, rule), dock.agrees_with(stand, day), not could_step_ahead(stand)
   claim if dock.next_move(stand, rule) is :board(at) { at == 0 }
 
+  // If a party further back fits beside those aboard, so does the one at the front.
   prove not only_some_fit(stand, stand.boats[dock.boat], Line { kinds: day.aboard })
 }
 

@@ -158,13 +158,9 @@ fn try_window(stand: Stand, window: Positive, edit budget: Budget) -> List<Found
   var sizes = stand.parties.map(party => party.people).sorted(), found = List<Found>()
   sizes.dedup()
   for done, pick in Pick.all {
-    for at, max_people in sizes {
+    for max_people in sizes {
       invariant every earlier in Pick.all[..done] {
         every people in sizes { has_each_max_passes(found, stand, window, earlier, people) }
-      }
-
-      invariant every people in sizes[..at] {
-        has_each_max_passes(found, stand, window, pick, people)
       }
 
       found.append(try_each_max_passes(stand, window, pick, max_people, edit budget))

@@ -60,12 +60,7 @@ proof fn line_extends(
       prove carries_on(stand, before.day, kind, next.dock, next.events)
       stays_covered(stand, most_passes, before.day, day, next)
 
-      prove every at, party in next.events.boarded {
-        can_be_passed(stand, rule, party.kind, party.passes)
-      }
-
       prove can_all_happen(stand, rule, next.events.boarded, most_passes)
-      prove can_all_happen(stand, rule, next.dock.line, most_passes)
     }
   }
 }

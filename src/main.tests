@@ -912,3 +912,240 @@ test "a search goes on past a max_passes that isn't acceptable" with scenarios {
     }
   })
 }
+
+test "of two rules that leave as many seats empty, the milder worst case wins" with scenarios {
+  input = `
+    {
+      "parties": [
+        {"name": "solo", "people": 1, "bags": 2, "share": 2},
+        {"name": "day trio", "people": 3, "bags": 0, "share": 1}
+      ],
+      "boats": [{"name": "taxi", "seats": 5, "bags": 5}],
+      "rules": [{"name": "next", "window": 2}, {"name": "once of 3", "window": 3, "max_passes": 1}],
+      "allowed": {"passes": 3}
+    }
+    `
+  with_tool(() => {
+    expect run_command("-", input: input) == CommandResult {
+      stdout: """
+        Per boat
+        Rule          Empty seats    Exactly    Gain  Seats filled  Leave full  Spare bags
+        strict order       1.1852      32/27  0.0000        76.30%      44.44%      1.9481
+        next               0.8035  1280/1593  0.3817        83.93%      62.52%      1.6428
+        once of 3          0.8035  1280/1593  0.3817        83.93%      61.32%      1.6428
+
+        Chance of being passed over (and the most times it can happen to one party)
+        Rule                solo    day trio
+        strict order       never       never
+        next           4.79% (1)  33.96% (2)
+        once of 3     16.75% (1)  34.11% (1)
+
+        Decimals are rounded from exact fractions, which --exact prints.
+
+        Recommended: once of 3. It fills 0.3817 more seats per boat than strict order.
+
+        """,
+    }
+  })
+}
+
+test "of two rules that are also as mild, the one that's listed first wins" with scenarios {
+  input = `
+    {
+      "parties": [
+        {"name": "trio", "people": 3, "bags": 3, "share": 3},
+        {"name": "couple", "people": 2, "bags": 2, "share": 2},
+        {"name": "solo", "people": 1, "bags": 2, "share": 1}
+      ],
+      "boats": [{"name": "launch", "seats": 5, "bags": 1}, {"name": "taxi", "seats": 6, "bags": 5}],
+      "rules": [
+        {"name": "next solo", "window": 2, "max_people": 1},
+        {"name": "of 3", "window": 3, "max_passes": 1},
+        {"name": "next", "window": 2}
+      ],
+      "allowed": {"passes": 1}
+    }
+    `
+  with_tool(() => {
+    expect run_command("--exact -", input: input) == CommandResult {
+      stdout: """
+        Per boat
+        Rule          Empty seats  Exactly    Gain  Seats filled  Leave full  Spare bags
+        strict order       3.5556     32/9  0.0000        35.35%       0.00%      0.9167
+        next solo          3.5312   113/32  0.0243        35.80%       0.00%      0.8906
+        of 3               3.4583    83/24  0.0972        37.12%       0.00%      0.8125
+        next               3.4583    83/24  0.0972        37.12%       0.00%      0.8125
+
+        Empty seats on each boat
+        Rule          launch    taxi
+        strict order  5.0000  2.1111
+        next solo     5.0000  2.0625
+        of 3          5.0000  1.9167
+        next          5.0000  1.9167
+
+        Chance of being passed over (and the most times it can happen to one party)
+        Rule                trio  couple   solo
+        strict order       never   never  never
+        next solo      7.41% (1)   never  never
+        of 3          42.86% (1)   never  never
+        next          28.57% (1)   never  never
+
+        Exact figures
+        strict order
+          empty seats: 32/9
+          empty seats on launch: 5
+          empty seats on taxi: 19/9
+          gain: 0
+          seats filled: 35/99
+          leave full: 0
+          spare bags: 11/12
+          trio passed over: 0
+          couple passed over: 0
+          solo passed over: 0
+        next solo
+          empty seats: 113/32
+          empty seats on launch: 5
+          empty seats on taxi: 33/16
+          gain: 7/288
+          seats filled: 63/176
+          leave full: 0
+          spare bags: 57/64
+          trio passed over: 2/27
+          couple passed over: 0
+          solo passed over: 0
+        of 3
+          empty seats: 83/24
+          empty seats on launch: 5
+          empty seats on taxi: 23/12
+          gain: 7/72
+          seats filled: 49/132
+          leave full: 0
+          spare bags: 13/16
+          trio passed over: 3/7
+          couple passed over: 0
+          solo passed over: 0
+        next
+          empty seats: 83/24
+          empty seats on launch: 5
+          empty seats on taxi: 23/12
+          gain: 7/72
+          seats filled: 49/132
+          leave full: 0
+          spare bags: 13/16
+          trio passed over: 2/7
+          couple passed over: 0
+          solo passed over: 0
+
+        Recommended: of 3. It fills 0.0972 more seats per boat than strict order.
+
+        """,
+    }
+  })
+}
+
+test "a type's limit that's null is the operator's" with scenarios {
+  input = with_own(
+    small_with(`
+      "rules": [{"name": "next", "window": 2}, {"name": "of 3", "window": 3}],
+      "allowed": {"passes": 1, "percent": 20}
+      `),
+    "couple",
+    `{"passes": null, "percent": null}`,
+  )
+  with_tool(() => {
+    expect run_command("-", input: input) == CommandResult {
+      stdout: two_rules_tables + """
+        Not acceptable: of 3. "couple" has a 26.67% chance of being passed, which is over 20.00%.
+        Recommended: next. It fills 0.1091 more seats per boat than strict order.
+
+        """,
+    }
+  })
+}
+
+test "without a search, a found rule can be listed under its own name" with scenarios {
+  input = `
+    {
+      "parties": [
+        {"name": "solo", "people": 1, "bags": 0, "share": 1},
+        {"name": "couple", "people": 2, "bags": 0, "share": 1}
+      ],
+      "boats": [{"name": "taxi", "seats": 2, "bags": 0}],
+      "rules": [
+        {"name": "found: window 2, first, max_people 1, max_passes 1", "window": 2, "max_people": 1, "max_passes": 1},
+        {"name": "never", "window": 3, "max_passes": 0}
+      ],
+      "allowed": {"passes": 1, "percent": 20}
+    }
+    `
+  with_tool(() => {
+    expect run_command("-", input: input) == CommandResult {
+      stdout: """
+        Per boat
+        Rule                                                Empty seats  Exactly    Gain  Seats filled  Leave full  Spare bags
+        strict order                                             0.2000      1/5  0.0000        90.00%      80.00%      0.0000
+        found: window 2, first, max_people 1, max_passes 1       0.0909     1/11  0.1091        95.45%      90.91%      0.0000
+        never                                                    0.2000      1/5  0.0000        90.00%      80.00%      0.0000
+
+        Chance of being passed over (and the most times it can happen to one party)
+        Rule                                                 solo      couple
+        strict order                                        never       never
+        found: window 2, first, max_people 1, max_passes 1  never  14.29% (1)
+        never                                               never       never
+
+        Decimals are rounded from exact fractions, which --exact prints.
+
+        Recommended: found: window 2, first, max_people 1, max_passes 1. It fills 0.1091 more seats per boat than strict order.
+
+        """,
+    }
+  })
+}
+
+test "a party is rejected if its seats are on one boat and its luggage on another" with scenarios {
+  input = `
+    {
+      "parties": [
+        {"name": "solo", "people": 1, "bags": 0, "share": 9},
+        {"name": "family", "people": 4, "bags": 5, "share": 1}
+      ],
+      "boats": [
+        {"name": "launch", "seats": 10, "bags": 4},
+        {"name": "barge", "seats": 3, "bags": 12}
+      ],
+      "search": {"window": 2},
+      "allowed": {"passes": 1}
+    }
+    `
+  with_tool(() => {
+    expect run_command("-", input: input) == CommandResult {
+      exit_code: 1,
+      stderr: "water-taxis: no boat can carry the party \"family\", of 4 people with 5 bags\n",
+    }
+  })
+}
+
+test "a misspelled field is rejected" with scenarios {
+  input = small_with(`
+    "rules": [{"name": "next", "window": 2}, {"name": "of 3", "window": 3, "max_pases": 1}],
+    "allowed": {"passes": 1, "percent": 20}
+    `)
+  with_tool(() => {
+    run = run_command("-", input: input)
+    expect run.exit_code == 1 and run.stdout == ""
+    expect run.stderr.contains("max_pases isn't allowed here. Did you mean max_passes?")
+  })
+}
+
+test "a huge search is refused if only some types are held to 0 passes" with scenarios {
+  set_time_limit(120s)
+  searching = small_with(`"search": {"window": 1000000}, "allowed": {"passes": 1}`)
+  with_tool(() => {
+    expect run_command("-", input: with_own(searching, "couple", `{"passes": 0}`))
+      == CommandResult {
+        exit_code: 1,
+        stderr: "water-taxis: the search is too large to solve: "
+          + "the largest search window that would be solved is 33030\n",
+      }
+  })
+}

@@ -6,8 +6,9 @@ import ./choice { are_few_enough }
 import ./dock { Departure }
 import ./fraction { Fraction }
 import ./lines
-import ./pattern { Outcome, OverLimit, Pattern, Step }
+import ./pattern { Outcome, Pattern, Step }
 import ./stand { Count, Rule, Stand }
+import ./walk { OverLimit }
 
 pub data Figures {
   empty_seats: Fraction,                // per boat

@@ -5,12 +5,10 @@ part proofs/pattern
 import ./budget { Budget, steps_to_find }
 import ./chain { Chain }
 import ./choice { are_few_enough }
-import ./day { Day }
-import ./dock { Arrival, Departure, Dock, Events, Waiting, carries_on }
-import ./lines {
-  Line, Scene, are_reached, breaks_limit_within, can_be_passed, is_worst_case, scene_after,
-}
+import ./dock { Departure, Dock, Events }
+import ./lines { Line, breaks_limit_within, is_worst_case, scene_after }
 import ./stand { Count, Rule, Stand }
+import ./walk { OverLimit, can_happen, follow_every_line }
 
 // What's counted when a party comes into view.
 pub data Outcome {
@@ -76,157 +74,9 @@ fn outcome_of(events: Events) -> Outcome {
   Outcome { passed: passed.sorted(), departures: events.departures }
 }
 
-data Search { docks: Set<Dock>, most_passes: List<Count> }
-
-spec fn are_within(parties: [Waiting], most_passes: [Count]) -> Bool {
-  every party in parties {
-    party.kind < most_passes.size and party.passes <= most_passes[party.kind]
-  }
-}
-
-// Whether an arrival stays among these docks, and leaves nobody passed more than this.
-spec fn covers(docks: Set<Dock>, most_passes: [Count], arrival: Arrival) -> Bool {
-  docks.has(arrival.dock)
-    and are_within(arrival.events.boarded, most_passes)
-    and are_within(arrival.dock.line, most_passes)
-}
-
-// Whether the first so many kinds of party, arriving at this dock, are each covered.
-spec fn Search.has_followed(self, stand: Stand, rule: Rule, dock: Dock, kinds: Int) -> Bool {
-  dock.is_sound(stand, rule) and kinds <= stand.parties.size and every kind in 0..kinds {
-    dock.after(stand, rule, kind) returns _
-      and if dock.after(stand, rule, kind) returns next { covers(@docks, @most_passes, next) }
-  }
-}
-
-spec fn Search.is_complete(self, stand: Stand, rule: Rule) -> Bool {
-  @docks.size > 0
-    and @docks.key_at(0) == Dock {}
-    and @most_passes.size == stand.parties.size
-    and every state in 0..@docks.size {
-      @has_followed(stand, rule, @docks.key_at(state), stand.parties.size)
-    }
-}
-
-// A line passed some party more often than its type's limit, and no more lines were followed.
-pub data OverLimit {
-  most_passes: List<Count>,  // for each kind, in the lines that were followed
-}
-
-// Follows every possible line, starting from an empty dock. The shorter lines come first.
-fn search(stand: Stand, rule: Rule, edit budget: Budget, stops_over_limit: Bool) -> Search {
-  // No line leads out of the docks that were found, so no line has a worse case than was found.
-  claim if succeeds { result.is_complete(stand, rule) }
-  claim if succeeds {
-    every dock in result.docks { can_happen(stand, rule, dock) }
-  }
-
-  claim if succeeds { is_worst_case(stand, rule, result.most_passes) }
-  claim if succeeds and stops_over_limit { are_few_enough(result.most_passes, stand.allowed) }
-  claim if fails OverLimit(over) {
-    stops_over_limit and breaks_limit_within(stand, rule, over.most_passes)
-  }
-
-  var found = Search { docks: Set(), most_passes: List<Count>.filled(stand.parties.size, 0) }
-  var done = 0
-  found.docks.add(Dock {})
-  spec nobody = Line { kinds: [] }
-  prove scene_after(stand, rule, nobody.kinds) is some(scene) and scene.dock == Dock {}
-  prove can_happen_within(stand, rule, Dock {}, found.most_passes)
-  while done < found.docks.size {
-    invariant 0 <= done <= found.docks.size
-      and found.docks.size > 0
-      and found.docks.key_at(0) == Dock {}
-    invariant found.most_passes.size == stand.parties.size
-    invariant every dock in found.docks {
-      dock.is_sound(stand, rule) and can_happen_within(stand, rule, dock, found.most_passes)
-    }
-
-    invariant are_reached(stand, rule, found.most_passes)
-    invariant every state in 0..done {
-      found.has_followed(stand, rule, found.docks.key_at(state), stand.parties.size)
-    }
-
-    for kind in 0..stand.parties.size {
-      invariant done < found.docks.size and found.docks.key_at(0) == Dock {}
-      invariant found.most_passes.size == stand.parties.size
-      invariant every dock in found.docks {
-        dock.is_sound(stand, rule) and can_happen_within(stand, rule, dock, found.most_passes)
-      }
-
-      invariant are_reached(stand, rule, found.most_passes)
-      invariant every state in 0..done {
-        found.has_followed(stand, rule, found.docks.key_at(state), stand.parties.size)
-      }
-
-      invariant found.has_followed(stand, rule, found.docks.key_at(done), kind)
-
-      arrival = found.docks.key_at(done).after(stand, rule, kind)
-      spec before = found.most_passes
-      raise_to_cover(edit found.most_passes, arrival.events.boarded)
-
-      // Those who wait will board with at least these passes, so this changes no worst case. But
-      // with it, the bound doesn't depend on their ever boarding.
-      raise_to_cover(edit found.most_passes, arrival.dock.line)
-      prove every dock in found.docks {
-        can_happen_within(stand, rule, dock, found.most_passes)
-      } by {
-        higher_counts_still_hold(stand, rule, dock, before, found.most_passes)
-      }
-
-      proof line_extends(stand, rule, found.docks.key_at(done), kind, arrival, found.most_passes)
-      budget.spend(steps: steps_to_follow(stand, found.docks.key_at(done), arrival.events))
-      bytes = bytes_to_keep(stand, arrival.dock)
-      if found.docks.add(arrival.dock) { budget.spend(bytes: bytes) }
-      if stops_over_limit
-          and (is_any_over_limit(stand, arrival.events.boarded)
-            or is_any_over_limit(stand, arrival.dock.line)) {
-        fail OverLimit { most_passes: found.most_passes }
-      }
-    }
-
-    done += 1
-  }
-
-  prove every line: Line {
-    if line.is_for(stand) { line.stays_within(stand, rule, found.most_passes) }
-  } by {
-    search_covers_line(stand, rule, found, line)
-  }
-
-  found
-}
-
-fn is_any_over_limit(stand: Stand, parties: [Waiting]) -> Bool {
-  parties.any(party => party.passes > stand.allowed.for_kind(party.kind).passes)
-}
-
-// Each move looks at the line and at each type of party. This pays for `explore` to follow it too.
-fn steps_to_follow(stand: Stand, dock: Dock, events: Events) -> i128 {
-  moves: i128 = events.boarded.size + events.departures.size + 1
-  500 + 8 * moves * (dock.line.size + stand.parties.size)
-}
-
-// This covers the dock's row of steps too, of which there are three copies at a time in `merged`.
-fn bytes_to_keep(stand: Stand, dock: Dock) -> i128 {
-  128 + 16 * dock.line.size + 3 * 16 * stand.parties.size
-}
-
-// There are up to three copies of an outcome too.
+// There are up to three copies of an outcome at a time.
 fn bytes_to_record(events: Events) -> i128 {
   3 * (64 + 8 * events.boarded.size + 16 * events.departures.size)
-}
-
-fn raise_to_cover(edit most_passes: [Count], parties: [Waiting]) {
-  claim every kind in 0..most_passes.size { most_passes[kind] >= (old most_passes)[kind] }
-  claim are_within(parties, most_passes)
-  claim every kind, most in most_passes {
-    most == (old most_passes)[kind] or parties.has(Waiting { kind, passes: most })
-  }
-
-  for party in parties {
-    most_passes[party.kind] = max(most_passes[party.kind], party.passes)
-  }
 }
 
 // State 0 is the empty dock.
@@ -246,29 +96,28 @@ pub fn explore(
     stops_over_limit and breaks_limit_within(stand, rule, over.most_passes)
   }
 
-  found = search(stand, rule, edit budget, stops_over_limit)
+  walk = follow_every_line(stand, rule, edit budget, stops_over_limit)
   var steps = List<List<Step>>(), outcomes = Map<Outcome, ()>()
-  for state in 0..found.docks.size {
+  for state in 0..walk.docks.size {
     invariant steps.size == state and every earlier, row in steps {
       row.size == stand.parties.size
-        and is_row_for(stand, rule, found.docks, outcomes.keys(), found.docks.key_at(earlier), row)
+        and is_row_for(stand, rule, walk.docks, outcomes.keys(), walk.docks.key_at(earlier), row)
     }
 
-    dock = found.docks.key_at(state)
+    dock = walk.docks.key_at(state)
     var row = List<Step>()
     row.reserve(stand.parties.size)  // The budget allows for no spare room.
     for kind in 0..stand.parties.size {
       invariant every earlier, done in steps {
-        is_row_for(stand, rule, found.docks, outcomes.keys(), found.docks.key_at(earlier), done)
+        is_row_for(stand, rule, walk.docks, outcomes.keys(), walk.docks.key_at(earlier), done)
       }
 
-      invariant row.size == kind
-        and is_row_for(stand, rule, found.docks, outcomes.keys(), dock, row)
+      invariant row.size == kind and is_row_for(stand, rule, walk.docks, outcomes.keys(), dock, row)
 
       arrival = dock.after(stand, rule, kind)
       known = outcomes.size
       row.push(Step {
-        next: found.docks.position(arrival.dock) else panic("the search found every dock"),
+        next: walk.docks.position(arrival.dock) else panic("the walk reached every dock"),
         outcome: outcomes.position_or_insert(outcome_of(arrival.events), ()),
       })
 
@@ -278,8 +127,8 @@ pub fn explore(
     steps.push(row)
   }
 
-  spec docks = found.docks
-  pattern = Pattern { steps, outcomes: outcomes.keys(), most_passes: found.most_passes }
+  spec docks = walk.docks
+  pattern = Pattern { steps, outcomes: outcomes.keys(), most_passes: walk.most_passes }
   prove every line: Line {
     if scene_after(stand, rule, line.kinds) is some(scene) {
       pattern.state_after(line.kinds) is some(state)

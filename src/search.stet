@@ -15,7 +15,7 @@ import ./budget { Budget }
 import ./choice { are_few_enough }
 import ./figures { Figures, measure_and_pay }
 import ./lines { breaks_limit_within }
-import ./pattern { OverLimit }
+import ./walk { OverLimit }
 import ./room { could_step_ahead }
 import ./stand { Count, Pick, Positive, Rule, Stand, found_prefix }
 import ./tradeoff { Workload }

@@ -30,6 +30,14 @@ pub fn Budget.spend(edit self, steps: i128 = 0, bytes: i128 = 0) {
   @bytes -= Int(bytes)
 }
 
+// Gets back all of the memory that's been spent since this much was left.
+pub fn Budget.free_to(edit self, bytes: Count) {
+  require bytes >= @bytes
+  claim @bytes == bytes and @steps == old @steps
+
+  @bytes = bytes
+}
+
 // Fails unless there's room for memory that's only needed for a while.
 pub fn Budget.check_room(self, bytes: i128) {
   claim succeeds == (bytes <= @bytes)

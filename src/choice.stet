@@ -44,13 +44,29 @@ pub fn objection(figures: Figures, allowed: Allowances) -> Objection? {
       and are_rare_enough(figures.chance_passed[..kind], allowed)
   }
 
-  for kind, most in figures.most_passes {
-    if most > allowed.for_kind(kind).passes { return :too_many_passes(kind) }
+  if first_passed_too_often(figures.most_passes, allowed) is some(kind) {
+    return :too_many_passes(kind)
   }
 
   for kind, chance in figures.chance_passed {
     limit = allowed.for_kind(kind).percent else continue
     if is_over(chance, limit) { return :too_likely(kind) }
+  }
+
+  none
+}
+
+// Returns the first kind whose count is over the limit that applies to it.
+pub fn first_passed_too_often(most_passes: [Count], allowed: Allowances) -> Size? {
+  claim (result is none) == are_few_enough(most_passes, allowed)
+  claim if result is some(kind) {
+    kind < most_passes.size
+      and most_passes[kind] > allowed.for_kind(kind).passes
+      and are_few_enough(most_passes[..kind], allowed)
+  }
+
+  for kind, most in most_passes {
+    if most > allowed.for_kind(kind).passes { return kind }
   }
 
   none

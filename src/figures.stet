@@ -1,14 +1,13 @@
 // What one rule does in the long run, when the line never empties.
 import big { Integer, Nat }
-import ./budget { Budget, Exhausted }
+import ./budget { Budget }
 import ./chain { Chain }
-import ./choice { are_few_enough }
 import ./dock { Departure }
 import ./fraction { Fraction }
 import ./lines
 import ./pattern { Outcome, Pattern, Step }
 import ./stand { Count, Rule, Stand }
-import ./walk { OverLimit }
+import ./walk { Walk, follow_every_line }
 
 pub data Figures {
   empty_seats: Fraction,                // per boat
@@ -201,30 +200,20 @@ fn Tally.chance_passed(self, kind: Size) -> Fraction {
 pub fn measure(stand: Stand, rule: Rule, limits: Budget = Budget()) -> Figures {
   claim if succeeds { result.are_true_of(stand, rule) }
 
-  // A rule is measured whether or not it's acceptable.
-  claim if fails { fails Exhausted }
-
   var budget = limits
-  measure_and_pay(stand, rule, edit budget)
+  solve(stand, rule, follow_every_line(stand, rule, edit budget), edit budget)
 }
 
-// Like `measure`, for a caller that needs to know what's left of the budget. It can be asked to
-// give up on a rule as soon as that passes some party more often than its type's limit.
-pub fn measure_and_pay(
-  stand: Stand,
-  rule: Rule,
-  edit budget: Budget,
-  stops_over_limit: Bool = false,
-) -> Figures {
-  claim if succeeds { result.are_true_of(stand, rule) }
-  claim if succeeds and stops_over_limit { are_few_enough(result.most_passes, stand.allowed) }
-  claim if fails OverLimit(over) {
-    stops_over_limit and lines.breaks_limit_within(stand, rule, over.most_passes)
+// Works out the figures of a rule whose lines have all been followed.
+pub fn solve(stand: Stand, rule: Rule, take walk: Walk, edit budget: Budget) -> Figures {
+  proved require walk.is_sound(stand, rule) and walk.is_finished()
+  claim if succeeds {
+    result.are_true_of(stand, rule) and result.most_passes == walk.most_passes
   }
 
-  found = pattern.explore(stand, rule, edit budget, stops_over_limit).merged(edit budget)
-  prove found.predicts(stand, rule) and found.reaches_every_state(stand)
-  tally = tally_long_run(stand, found, edit budget)
+  merged = Pattern(stand, rule, walk, edit budget).merged(edit budget)
+  prove merged.predicts(stand, rule) and merged.reaches_every_state(stand)
+  tally = tally_long_run(stand, merged, edit budget)
   spec run = tally.run
   boats = tally.sum_of_departures(_ => 1)
   seats = tally.sum_of_departures(departure => stand.boats[departure.boat].seats)
@@ -257,7 +246,7 @@ pub fn measure_and_pay(
     leaving_full: Fraction(full_boats, boats),
     spare_bags: Fraction(spare_bags, boats),
     chance_passed: List.filled_by(stand.parties.size, kind => tally.chance_passed(kind)),
-    most_passes: found.most_passes,
+    most_passes: merged.most_passes,
   }
 
   prove figures.are_averages(run)

@@ -102,7 +102,8 @@ test "a budget that's too small gives no figures, and any other gives the same" 
 test "a rule needs exactly the steps that it pays" (sample: Sample) {
   set_time_limit(120s)
   var left = Budget()
-  figures = measure_and_pay(sample.stand(), sample.rule(), edit left)
+  walk = follow_every_line(sample.stand(), sample.rule(), edit left)
+  figures = solve(sample.stand(), sample.rule(), walk, edit left)
   paid = Budget().steps - left.steps
   expect measure(sample.stand(), sample.rule(), Budget(steps: paid)) == figures
   expect measure(sample.stand(), sample.rule(), Budget(steps: paid - 1)) fails budget.Exhausted {}

@@ -53,6 +53,23 @@ pub spec fn can_be_passed(stand: Stand, rule: Rule, kind: Size, times: Int) -> B
   }
 }
 
+// The same, in a line where nobody is passed more than the most for its kind.
+pub spec fn can_be_passed_within(
+  stand: Stand,
+  rule: Rule,
+  kind: Size,
+  times: Int,
+  most_passes: [Count],
+) -> Bool {
+  any line: Line {
+    scene_after(stand, rule, line.kinds) is some(scene)
+      and scene.day.is_within(most_passes)
+      and any ticket in 0..line.kinds.size {
+        line.kinds[ticket] == kind and scene.day.times_passed(ticket) == times
+      }
+  }
+}
+
 pub spec fn bounds_every_line(stand: Stand, rule: Rule, most_passes: [Count]) -> Bool {
   every line: Line {
     if line.is_for(stand) { line.stays_within(stand, rule, most_passes) }

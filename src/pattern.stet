@@ -6,9 +6,9 @@ import ./budget { Budget, steps_to_find }
 import ./chain { Chain }
 import ./choice { are_few_enough }
 import ./dock { Departure, Dock, Events }
-import ./lines { Line, breaks_limit_within, is_worst_case, scene_after }
+import ./lines { Line, is_worst_case, scene_after }
 import ./stand { Count, Rule, Stand }
-import ./walk { OverLimit, can_happen, follow_every_line }
+import ./walk { Walk, can_happen }
 
 // What's counted when a party comes into view.
 pub data Outcome {
@@ -79,24 +79,18 @@ fn bytes_to_record(events: Events) -> i128 {
   3 * (64 + 8 * events.boarded.size + 16 * events.departures.size)
 }
 
-// State 0 is the empty dock.
-pub fn explore(
-  stand: Stand,
-  rule: Rule,
-  edit budget: Budget,
-  stops_over_limit: Bool = false,
-) -> Pattern {
-  claim if succeeds { is_worst_case(stand, rule, result.most_passes) }
+// State 0 is the empty dock. It takes the walk so that the docks are freed before any merging.
+pub fn Pattern.new(stand: Stand, rule: Rule, take walk: Walk, edit budget: Budget) -> Pattern {
+  proved require walk.is_sound(stand, rule) and walk.is_finished()
+  claim if succeeds {
+    result.most_passes == walk.most_passes and is_worst_case(stand, rule, result.most_passes)
+  }
+
   claim if succeeds {
     result.predicts(stand, rule) and result.reaches_every_state(stand)
   }
 
-  claim if succeeds and stops_over_limit { are_few_enough(result.most_passes, stand.allowed) }
-  claim if fails OverLimit(over) {
-    stops_over_limit and breaks_limit_within(stand, rule, over.most_passes)
-  }
-
-  walk = follow_every_line(stand, rule, edit budget, stops_over_limit)
+  proof walk.has_worst_case(stand, rule)
   var steps = List<List<Step>>(), outcomes = Map<Outcome, ()>()
   for state in 0..walk.docks.size {
     invariant steps.size == state and every earlier, row in steps {

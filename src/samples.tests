@@ -5,6 +5,7 @@ import ./stand {
   Allowance, Allowances, Boat, Description, Hundredths, OwnAllowance, Party, Pick, Rule, Search,
   Stand,
 }
+import ./walk
 
 // Parties are (people, bags, share), and boats are (seats, bags).
 pub fn stand_of(parties: [(Int, Int, Int)], boats: [(Int, Int)]) -> Stand {
@@ -131,5 +132,5 @@ pub fn merged(full: Pattern) -> Pattern {
 
 pub fn pattern_of(taxis: Stand, rule: Rule) -> Pattern {
   var budget = Budget()
-  pattern.explore(taxis, rule, edit budget)
+  Pattern(taxis, rule, walk.follow_every_line(taxis, rule, edit budget), edit budget)
 }

@@ -12,15 +12,27 @@
 // first line that does. A higher `max_passes` may still be acceptable, since it serves that line in
 // another way. But if nobody in the line had reached `max_passes`, all higher ones are dropped too.
 import ./budget { Budget }
-import ./choice { are_few_enough }
-import ./figures { Figures, measure_and_pay }
+import ./choice { are_few_enough, first_passed_too_often }
+import ./figures { Figures, solve }
 import ./lines { breaks_limit_within }
-import ./walk { OverLimit }
+import ./walk { Walk }
 import ./room { could_step_ahead }
 import ./stand { Count, Pick, Positive, Rule, Stand, found_prefix }
 import ./tradeoff { Workload }
 
 pub data Found { rule: Rule, figures: Figures }
+
+// A rule that passed some type too often, with each kind's count in the lines that were followed.
+data Dropped { rule: Rule, most_passes: List<Count> }
+
+type Trial = kept(Found) | dropped(Dropped)
+
+fn Trial.most_passes(self) -> [Count] {
+  match self {
+    :kept(found) => found.figures.most_passes
+    :dropped(dropped) => dropped.most_passes
+  }
+}
 
 pub spec fn are_true(found: [Found], stand: Stand) -> Bool {
   every tried in found { tried.figures.are_true_of(stand, tried.rule) }
@@ -50,9 +62,9 @@ spec fn stands_for(
 
 // Whether some line shows that the rule with those numbers passes a party too often.
 spec fn is_ruled_out(stand: Stand, window: Int, pick: Pick, people: Int, passes: Int) -> Bool {
-  any trial: Trial {
-    breaks_limit_within(stand, trial.rule, trial.most_passes)
-      and stands_for(trial.rule, trial.most_passes, window, pick, people, passes)
+  any dropped: Dropped {
+    breaks_limit_within(stand, dropped.rule, dropped.most_passes)
+      and stands_for(dropped.rule, dropped.most_passes, window, pick, people, passes)
   }
 }
 
@@ -187,9 +199,19 @@ fn try_each_max_passes(
   for max_passes in 1..=stand.allowed.loosest_passes() {
     name = "{found_prefix} window {window}, {pick.name}, max_people {max_people}, "
       + "max_passes {max_passes}"
-    trial = try_rule(stand, Rule { name, window, max_people, max_passes, pick }, edit budget)
-    if trial.figures is some(figures) { found.push(Found { rule: trial.rule, figures }) }
-    if trial.most_passes.all(most => most < max_passes) { break }
+    rule = Rule { name, window, max_people, max_passes, pick }
+    room_before = budget.bytes
+    budget.spend(steps: steps_to_begin)
+    trial = try_rule(stand, rule, edit budget)
+
+    // A rule's tables are gone by now, so only its figures take room from the next rule.
+    budget.free_to(room_before)
+    if trial is :kept(kept) {
+      budget.spend(bytes: bytes_to_keep(kept.figures))
+      found.push(kept)
+    }
+
+    if trial.most_passes().all(most => most < max_passes) { break }
   }
 
   found
@@ -198,35 +220,31 @@ fn try_each_max_passes(
 // This covers finding a prime, which is too little for one rule's own budget to count.
 const steps_to_begin = 300_000
 
-data Trial {
-  rule: Rule,
-  most_passes: List<Count>,  // for each kind, in the lines that were followed
-  figures: Figures?,         // none if one of those lines passed a party too often
-}
-
-// A rule's tables are gone once it's measured, so only its figures take room from the next rule.
+// Solves the rule, unless a line passes some type too often. It stops at the first that does.
 //
 // A lower limit on passes drops a rule no later, and with no higher counts. So it never adds work.
 fn try_rule(stand: Stand, rule: Rule, edit budget: Budget) -> Trial {
-  claim if succeeds { result.rule == rule }
   claim if succeeds {
-    if result.figures is some(figures) {
-      figures.are_true_of(stand, rule)
-        and figures.most_passes == result.most_passes
-        and are_few_enough(figures.most_passes, stand.allowed)
-    } else {
-      breaks_limit_within(stand, rule, result.most_passes)
+    match result {
+      :kept(found) => found.rule == rule
+        and found.figures.are_true_of(stand, rule)
+        and are_few_enough(found.figures.most_passes, stand.allowed)
+      :dropped(dropped) =>
+        dropped.rule == rule and breaks_limit_within(stand, rule, dropped.most_passes)
     }
   }
 
-  var left = copy budget
-  figures = measure_and_pay(stand, rule, edit left, stops_over_limit: true) catch OverLimit(over) {
-    budget.spend(steps: steps_to_begin + budget.steps - left.steps)
-    return Trial { rule, most_passes: over.most_passes, figures: none }
+  var walk = Walk(stand, rule)
+  while not walk.is_finished() {
+    invariant walk.is_sound(stand, rule) and are_few_enough(walk.most_passes, stand.allowed)
+
+    is_worse = walk.advance(stand, rule, edit budget)
+    if is_worse and first_passed_too_often(walk.most_passes, stand.allowed) is not none {
+      return :dropped(Dropped { rule, most_passes: walk.most_passes })
+    }
   }
 
-  budget.spend(steps: steps_to_begin + budget.steps - left.steps, bytes: bytes_to_keep(figures))
-  Trial { rule, most_passes: figures.most_passes, figures }
+  :kept(Found { rule, figures: solve(stand, rule, walk, edit budget) })
 }
 
 fn bytes_to_keep(figures: Figures) -> i128 {

@@ -19,9 +19,7 @@ spec fn can_happen_within(stand: Stand, rule: Rule, dock: Dock, most_passes: [Co
 spec fn can_all_happen(stand: Stand, rule: Rule, parties: [Waiting], most_passes: [Count]) -> Bool {
   every party in parties {
     can_be_passed(stand, rule, party.kind, party.passes)
-      and if party.passes > stand.allowed.for_kind(party.kind).passes {
-        breaks_limit_within(stand, rule, most_passes)
-      }
+      and can_be_passed_within(stand, rule, party.kind, party.passes, most_passes)
   }
 }
 
@@ -78,7 +76,7 @@ proof fn higher_counts_still_hold(
 }
 
 proof fn walk_covers_line(stand: Stand, rule: Rule, walk: Walk, line: Line) {
-  require walk.is_complete(stand, rule), line.is_for(stand)
+  require walk.is_sound(stand, rule), walk.is_finished(), line.is_for(stand)
   decreases line.kinds.size
   claim scene_after(stand, rule, line.kinds) is some(scene) and walk.docks.has(scene.dock)
   claim line.stays_within(stand, rule, walk.most_passes)

@@ -1,9 +1,9 @@
 // What the operator is told: the figures of each rule, and the rule to use.
 import ./choice
-import ./figures { Figures, measure }
+import ./figures { Candidate, measure }
 import ./lines { Line, is_worst_case, scene_after }
 import ./room
-import ./search { Found }
+import ./search
 import ./stand { Count, Rule, Stand, strict_order }
 
 // Whether every line is served under this rule, and nobody in it, boarded or still waiting, sees
@@ -19,36 +19,32 @@ pub spec fn passes_nobody_too_often(stand: Stand, rule: Rule) -> Bool {
   }
 }
 
-// Whether these are all of the rules and figures from that position on.
-spec fn are_last(found: [Found], start: Size, rules: [Rule], figures: [Figures]) -> Bool {
-  rules.size == start + found.size and figures.size == rules.size and every i, tried in found {
-    rules[start + i] == tried.rule and figures[start + i] == tried.figures
-  }
-}
-
 pub type Advice {
   pub readonly stand: Stand,
-  pub readonly rules: List<Rule>,  // the stand's, from strict order on, and then the found ones
-  pub readonly figures: List<Figures>,  // for each of those
-  pub readonly recommended: Size,
+  pub readonly candidates: List<Candidate>,  // the stand's rules, and then the found ones
+  pub readonly recommended: Size,            // a position in that list
 }
-  claim @recommended < @figures.size and @figures.size == @rules.size
-  claim @stand.rules.is_prefix_of(@rules)
-  // Every rule that the search found is among them.
-  claim search.find_rules(@stand, @figures[..@stand.rules.size]) returns found
-    and are_last(found, @stand.rules.size, @rules, @figures)
+  claim @recommended < @candidates.size and @stand.rules.size <= @candidates.size
+  // Each of the stand's rules is there with its own figures, and so is all that the search found.
+  claim every at, rule in @stand.rules {
+    measure(@stand, rule) returns figures and @candidates[at] == Candidate { rule, figures }
+  }
+  claim search.find_rules(@stand, @candidates[..@stand.rules.size]) returns found
+    and @candidates[@stand.rules.size..] == found
   // Under the recommended rule, nobody can be passed more often than their type's limit.
-  claim passes_nobody_too_often(@stand, @rules[@recommended])
-  // Each rule has its own figures, and a rule is only over the limit on passes if some line is.
-  claim every at, rule in @stand.rules { measure(@stand, rule) returns own and @figures[at] == own }
-  claim every at, rule in @rules { @figures[at].are_true_of(@stand, rule) }
-  claim every at, rule in @rules {
-    passes_nobody_too_often(@stand, rule)
-      == choice.are_few_enough(@figures[at].most_passes, @stand.allowed)
+  claim passes_nobody_too_often(@stand, @candidates[@recommended].rule)
+  // Each rule's figures are true, and a rule is only over the limit on passes if some line is.
+  claim every candidate in @candidates { candidate.figures.are_true_of(@stand, candidate.rule) }
+  claim every candidate in @candidates {
+    passes_nobody_too_often(@stand, candidate.rule)
+      == choice.are_few_enough(candidate.figures.most_passes, @stand.allowed)
   }
   // It's acceptable, and no acceptable rule leaves fewer empty seats.
-  claim choice.is_best(@figures[@recommended], @figures, @stand.allowed)
-  claim choice.wins_ties(@recommended, @figures, @stand.allowed)
+  claim choice.is_best(@candidates[@recommended].figures, @candidates, @stand.allowed)
+  claim choice.wins_ties(@recommended, @candidates, @stand.allowed)
+
+// The stand's own rules, from strict order on.
+pub fn Advice.listed(self) -> [Candidate] { @candidates[..@stand.rules.size] }
 
 pub data TooLarge { rule: Rule }
 
@@ -86,36 +82,23 @@ pub fn Advice.new(stand: Stand) -> Advice {
     }
   }
 
-  var rules = copy stand.rules, figures = List<Figures>()
+  var candidates = List<Candidate>()
   for rule in stand.rules {
-    figures.push(measure(stand, rule) catch _ { fail TooLarge { rule } })
+    figures = measure(stand, rule) catch _ { fail TooLarge { rule } }
+    candidates.push(Candidate { rule, figures })
   }
 
-  spec listed = figures
-  found = search.find_rules(stand, figures)
-  for done, tried in found {
-    invariant are_last(found[..done], stand.rules.size, rules, figures)
-    invariant figures[..stand.rules.size] == listed
-    invariant rules.size == figures.size and stand.rules.is_prefix_of(rules)
-    invariant every at, rule in stand.rules {
-      measure(stand, rule) returns own and figures[at] == own
-    }
-
-    invariant every at, rule in rules { figures[at].are_true_of(stand, rule) }
-
-    rules.push(tried.rule)
-    figures.push(tried.figures)
-  }
-
-  recommended = choice.best(figures, stand.allowed) else panic("strict order passes nobody")
-  prove every at, rule in rules {
-    passes_nobody_too_often(stand, rule)
-      == choice.are_few_enough(figures[at].most_passes, stand.allowed)
+  found = search.find_rules(stand, candidates)
+  candidates.append(found)
+  recommended = choice.best(candidates, stand.allowed) else panic("strict order passes nobody")
+  prove every candidate in candidates {
+    passes_nobody_too_often(stand, candidate.rule)
+      == choice.are_few_enough(candidate.figures.most_passes, stand.allowed)
   } by {
-    worst_case_decides(stand, rule, figures[at].most_passes)
+    worst_case_decides(stand, candidate.rule, candidate.figures.most_passes)
   }
 
-  Advice { stand, rules, figures, recommended }
+  Advice { stand, candidates, recommended }
 }
 
 proof fn worst_case_decides(stand: Stand, rule: Rule, most_passes: [Count]) {

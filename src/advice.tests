@@ -10,7 +10,7 @@ test "the recommended rule is the fullest that the limit allows, wherever it's l
   (passes, expected) = each((0, "strict order"), (1, "rule 2"), (2, "rule 3"), (3, "rule 1"))
   allowed = Allowance { passes, percent: none }
   advice = Advice(with_rules(stand_of([(1, 0, 3), (4, 0, 1)], [(5, 0)]), rules, allowed))
-  expect advice.stand.rules[advice.recommended].name == expected
+  expect advice.candidates[advice.recommended].rule.name == expected
 }
 
 test "the model finds no better rule within the limits" (
@@ -39,7 +39,7 @@ test "the model finds no better rule within the limits" (
 test "a type's limits change no rule's figures" (sample: Sample, own: SampleOwn) {
   set_time_limit(120s)
   taxis = with_rules(sample.stand(), [sample.rule()], Allowance { passes: 1, percent: none })
-  expect Advice(with_own(taxis, own.list())).figures == Advice(taxis).figures
+  expect Advice(with_own(taxis, own.list())).candidates == Advice(taxis).candidates
 }
 
 type UpToWindowThree = Int where 1 <= it <= 3
@@ -66,8 +66,9 @@ test "a search recommends what listing every rule would" (
   worst = uncapped.flat_map(rule => measure(searched.stand, rule).most_passes).max() else 0
   rules = searched.stand.rules + model.every_rule(window, 5, worst + 1)
   listed = Advice(with_rules(taxis, rules[1..], allowed))
-  expect searched.rules[searched.recommended] == rules[listed.recommended]
-  expect searched.figures[searched.recommended] == listed.figures[listed.recommended]
+  expect searched.candidates[searched.recommended].rule == rules[listed.recommended]
+  expect searched.candidates[searched.recommended].figures
+    == listed.candidates[listed.recommended].figures
 }
 
 // With five seats, up to three solos step ahead of a four.
@@ -76,7 +77,7 @@ test "a search finds the rule that a type's own limit allows, past the operator'
   own = [OwnAllowance {}, OwnAllowance { passes: fours }]
   taxis = with_own(stand_of([(1, 0, 3), (4, 0, 1)], [(5, 0)]), own)
   advice = Advice(with_rules(taxis, [], Allowance { passes, percent: none }, search_window: 2))
-  expect advice.rules[advice.recommended].name
+  expect advice.candidates[advice.recommended].rule.name
     == "found: window 2, first, max_people 1, max_passes {fours}"
 }
 
@@ -84,7 +85,7 @@ test "a listed rule wins its tie with a found one" {
   allowed = Allowance { passes: 1, percent: none }
   taxis = stand_of([(1, 0, 1), (2, 0, 1)], [(2, 0)])
   advice = Advice(with_rules(taxis, [rule_of(2)], allowed, search_window: 2))
-  expect advice.figures[1] == advice.figures[2]
+  expect advice.candidates[1].figures == advice.candidates[2].figures
   expect advice.recommended == 1
 }
 

@@ -1,5 +1,5 @@
 // Choosing the best rule that the operator allows.
-import ./figures { Figures }
+import ./figures { Candidate, Figures }
 import ./fraction { Fraction }
 import ./stand { Allowances, Count, Percent }
 
@@ -91,9 +91,11 @@ fn is_better(one: Figures, other: Figures) -> Bool {
   worst_passes(one) < worst_passes(other)
 }
 
-pub spec fn is_best(chosen: Figures, rules: [Figures], allowed: Allowances) -> Bool {
-  is_acceptable(chosen, allowed) and every other in rules {
-    if is_acceptable(other, allowed) { chosen.empty_seats.is_at_most(other.empty_seats) }
+pub spec fn is_best(chosen: Figures, candidates: [Candidate], allowed: Allowances) -> Bool {
+  is_acceptable(chosen, allowed) and every other in candidates {
+    if is_acceptable(other.figures, allowed) {
+      chosen.empty_seats.is_at_most(other.figures.empty_seats)
+    }
   }
 }
 
@@ -106,49 +108,56 @@ spec fn is_milder(one: Figures, other: Figures) -> Bool {
 
 // Of the acceptable rules that leave as few seats empty, none is milder than the one at this
 // position, and it's milder than those that are listed before it.
-pub spec fn wins_ties(chosen: Size, rules: [Figures], allowed: Allowances) -> Bool {
-  chosen < rules.size and every at, other in rules {
-    if is_acceptable(other, allowed) and other.empty_seats.is_at_most(rules[chosen].empty_seats) {
-      if at < chosen {
-        is_milder(rules[chosen], other)
-      } else {
-        not is_milder(other, rules[chosen])
-      }
+pub spec fn wins_ties(position: Size, candidates: [Candidate], allowed: Allowances) -> Bool {
+  position < candidates.size and every at, candidate in candidates {
+    (chosen, other) = (candidates[position].figures, candidate.figures)
+    if is_acceptable(other, allowed) and other.empty_seats.is_at_most(chosen.empty_seats) {
+      if at < position { is_milder(chosen, other) } else { not is_milder(other, chosen) }
     }
   }
 }
 
 // Returns the position of the best acceptable rule, or the earliest if several are as good.
-pub fn best(rules: [Figures], allowed: Allowances) -> Size? {
-  claim (result is none) == rules.all(rule => not is_acceptable(rule, allowed))
-  claim if result is some(at) { at < rules.size and is_best(rules[at], rules, allowed) }
-  claim if result is some(at) { wins_ties(at, rules, allowed) }
+pub fn best(candidates: [Candidate], allowed: Allowances) -> Size? {
+  claim (result is none) == candidates.all(other => not is_acceptable(other.figures, allowed))
+  claim if result is some(at) {
+    at < candidates.size and is_best(candidates[at].figures, candidates, allowed)
+  }
+
+  claim if result is some(at) { wins_ties(at, candidates, allowed) }
 
   var chosen: Size? = none
-  for at, rule in rules {
-    invariant (chosen is none) == rules[..at].all(other => not is_acceptable(other, allowed))
-    invariant if chosen is some(i) { i < at and is_best(rules[i], rules[..at], allowed) }
-    invariant if chosen is some(i) { wins_ties(i, rules[..at], allowed) }
+  for at, candidate in candidates {
+    invariant (chosen is none)
+      == candidates[..at].all(other => not is_acceptable(other.figures, allowed))
+    invariant if chosen is some(i) {
+      i < at and is_best(candidates[i].figures, candidates[..at], allowed)
+    }
 
-    if objection(rule, allowed) is not none { continue }
-    if chosen is some(rival) and not is_better(rule, rules[rival]) { continue }
+    invariant if chosen is some(i) { wins_ties(i, candidates[..at], allowed) }
 
-    // A rule that beats the best so far beats all that the best did.
-    if chosen is some(rival) {
-      prove every other in rules[..at] {
-        if is_acceptable(other, allowed) { rule.empty_seats.is_at_most(other.empty_seats) }
+    figures = candidate.figures
+    if objection(figures, allowed) is not none { continue }
+    if chosen is some(i) {
+      rival = candidates[i].figures
+      if not is_better(figures, rival) { continue }
+
+      // A rule that beats the best so far beats all that the best did.
+      spec seats = figures.empty_seats
+      prove every other in candidates[..at] {
+        if is_acceptable(other.figures, allowed) { seats.is_at_most(other.figures.empty_seats) }
       } by {
         // The rival stands between the two.
-        fraction.order_is_transitive(rule.empty_seats, rules[rival].empty_seats, other.empty_seats)
+        fraction.order_is_transitive(seats, rival.empty_seats, other.figures.empty_seats)
       }
 
-      prove every other in rules[..at] {
-        if is_acceptable(other, allowed) and other.empty_seats.is_at_most(rule.empty_seats) {
-          is_milder(rule, other)
+      prove every other in candidates[..at] {
+        if is_acceptable(other.figures, allowed) and other.figures.empty_seats.is_at_most(seats) {
+          is_milder(figures, other.figures)
         }
       } by {
-        fraction.order_is_transitive(rules[rival].empty_seats, other.empty_seats, rule.empty_seats)
-        fraction.order_is_transitive(other.empty_seats, rule.empty_seats, rules[rival].empty_seats)
+        fraction.order_is_transitive(rival.empty_seats, other.figures.empty_seats, seats)
+        fraction.order_is_transitive(other.figures.empty_seats, seats, rival.empty_seats)
       }
     }
 

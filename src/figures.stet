@@ -19,6 +19,9 @@ pub data Figures {
   most_passes: List<Count>,             // for each kind, the most that one party can suffer
 }
 
+// A rule that could be recommended, whether it was listed or found.
+pub data Candidate { rule: Rule, figures: Figures }
+
 // A pattern, and how often each of its states is visited.
 pub spec data LongRun { pattern: Pattern, chain: Chain, visits: List<Nat> }
 

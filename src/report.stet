@@ -3,7 +3,7 @@ import big { Integer }
 import unicode { Align }
 import ./advice { Advice }
 import ./choice
-import ./figures { Figures }
+import ./figures { Candidate, Figures }
 import ./fraction { Fraction }
 import ./stand { Hundredths, Percent, Stand }
 import ./tradeoff { Limit, Row }
@@ -17,7 +17,7 @@ pub fn write(advice: Advice, is_exact: Bool) -> Text {
   // It ends by recommending the advice's rule.
   claim result.ends_with(recommendation(advice))
 
-  Advice { stand, figures: rules, .. } = advice
+  Advice { stand, candidates, .. } = advice
 
   // Of the found rules, only one that's recommended joins the listed ones.
   var shown = List<Size>.filled_by(stand.rules.size, at => at)
@@ -28,16 +28,16 @@ pub fn write(advice: Advice, is_exact: Bool) -> Text {
   sections.push(passes_table(advice, shown))
   if stand.search is not none {
     for limit in Limit.all {
-      rows = limit.rows(rules, stand.allowed)
+      rows = limit.rows(candidates, stand.allowed)
       sections.push(limit_table(advice, limit, rows))
 
       // A found rule that's named here has exact figures too.
-      for row in rows { shown.push_unique(row.rule) }
+      for row in rows { shown.push_unique(row.position) }
     }
   }
 
   sections.push(if is_exact { exact_figures(advice, shown) } else { rounding_note })
-  sections.push(objections(stand, rules[..stand.rules.size]))
+  sections.push(objections(stand, advice.listed()))
   sections.join("\n") + recommendation(advice)
 }
 
@@ -47,13 +47,14 @@ fn table_of_rules(
   shown: [Size],
   title: Str,
   headings: [Text],
-  cells: fn(Size) -> List<Text>,
+  cells: fn(Size, Figures) -> List<Text>,
 ) -> Text {
   var rows: List<List<Text>> = [["Rule"]]
   rows[0].extend(headings)
   for at in shown {
-    var row: List<Text> = [advice.rules[at].name]
-    row.append(cells(at))
+    Candidate { rule, figures } = advice.candidates[at]
+    var row: List<Text> = [rule.name]
+    row.append(cells(at, figures))
     rows.push(row)
   }
 
@@ -62,24 +63,24 @@ fn table_of_rules(
   "{title}\n{unicode.format_table(rows, alignments)}"
 }
 
-fn seats_gained(rules: [Figures], at: Size) -> Fraction {
-  rules[0].empty_seats.minus(rules[at].empty_seats)
+// Strict order is the first candidate.
+fn seats_gained(advice: Advice, figures: Figures) -> Fraction {
+  advice.candidates[0].figures.empty_seats.minus(figures.empty_seats)
 }
 
 fn boats_table(advice: Advice, shown: [Size]) -> Text {
-  rules = advice.figures
-  fractions = Map.of(shown, at => (at, rules[at].empty_seats.exact()))
+  fractions = Map.of(shown, at => (at, advice.candidates[at].figures.empty_seats.exact()))
   has_room = fractions.all((_, text) => text.size <= max_fraction_width)
   var headings: List<Text> = ["Empty seats", "Gain", "Seats filled", "Leave full", "Spare bags"]
   if has_room { headings.insert(1, "Exactly") }
 
-  table_of_rules(advice, shown, "Per boat", headings, at => {
+  table_of_rules(advice, shown, "Per boat", headings, (at, figures) => {
     var cells: List<Text> = [
-      rules[at].empty_seats.decimal(),
-      seats_gained(rules, at).decimal(),
-      rules[at].seats_filled.percent(),
-      rules[at].leaving_full.percent(),
-      rules[at].spare_bags.decimal(),
+      figures.empty_seats.decimal(),
+      seats_gained(advice, figures).decimal(),
+      figures.seats_filled.percent(),
+      figures.leaving_full.percent(),
+      figures.spare_bags.decimal(),
     ]
     if has_room { cells.insert(1, fractions[at]) }
     cells
@@ -88,53 +89,54 @@ fn boats_table(advice: Advice, shown: [Size]) -> Text {
 
 fn fleet_table(advice: Advice, shown: [Size]) -> Text {
   headings = advice.stand.boats.map(boat => "{boat.name}")
-  table_of_rules(advice, shown, "Empty seats on each boat", headings, at => {
-    advice.figures[at].empty_seats_by_boat.map(seats => seats.decimal())
+  table_of_rules(advice, shown, "Empty seats on each boat", headings, (_, figures) => {
+    figures.empty_seats_by_boat.map(seats => seats.decimal())
   })
 }
 
 fn passes_table(advice: Advice, shown: [Size]) -> Text {
-  Advice { stand, figures: rules, .. } = advice
+  stand = advice.stand
   title = "Chance of being passed over (and the most times it can happen to one party)"
-  table_of_rules(advice, shown, title, stand.parties.map(party => "{party.name}"), at => {
+  table_of_rules(advice, shown, title, stand.parties.map(party => "{party.name}"), (_, figures) => {
     List.filled_by(stand.parties.size, kind => {
-      most = rules[at].most_passes[kind]
-      if most == 0 { "never" } else { "{rules[at].chance_passed[kind].percent()} ({most})" }
+      most = figures.most_passes[kind]
+      if most == 0 { "never" } else { "{figures.chance_passed[kind].percent()} ({most})" }
     })
   })
 }
 
 fn limit_table(advice: Advice, limit: Limit, rows: [Row]) -> Text {
-  values = Map.of(rows, row => (row.rule, row.value))
+  values = Map.of(rows, row => (row.position, row.value))
   title = "Best rule for each limit on {limit.name}"
-  table_of_rules(advice, rows.map(row => row.rule), title, ["Limit", "Empty seats", "Gain"], at => {
+  shown = rows.map(row => row.position)
+  table_of_rules(advice, shown, title, ["Limit", "Empty seats", "Gain"], (at, figures) => {
     value = match limit {
       :passes => "{values[at]}"
       :chance => "{Hundredths.units(values[at])}%"
     }
 
-    [value, advice.figures[at].empty_seats.decimal(), seats_gained(advice.figures, at).decimal()]
+    [value, figures.empty_seats.decimal(), seats_gained(advice, figures).decimal()]
   })
 }
 
 fn exact_figures(advice: Advice, shown: [Size]) -> Text {
-  Advice { stand, figures: rules, .. } = advice
+  stand = advice.stand
   var text = "Exact figures\n"
   for at in shown {
-    rule = rules[at]
-    text.add("{advice.rules[at].name}\n")
-    text.add("  empty seats: {rule.empty_seats.exact()}\n")
+    Candidate { rule, figures } = advice.candidates[at]
+    text.add("{rule.name}\n")
+    text.add("  empty seats: {figures.empty_seats.exact()}\n")
     if stand.boats.size > 1 {
-      for boat, seats in rule.empty_seats_by_boat {
+      for boat, seats in figures.empty_seats_by_boat {
         text.add("  empty seats on {stand.boats[boat].name}: {seats.exact()}\n")
       }
     }
 
-    text.add("  gain: {seats_gained(rules, at).exact()}\n")
-    text.add("  seats filled: {rule.seats_filled.exact()}\n")
-    text.add("  leave full: {rule.leaving_full.exact()}\n")
-    text.add("  spare bags: {rule.spare_bags.exact()}\n")
-    for kind, chance in rule.chance_passed {
+    text.add("  gain: {seats_gained(advice, figures).exact()}\n")
+    text.add("  seats filled: {figures.seats_filled.exact()}\n")
+    text.add("  leave full: {figures.leaving_full.exact()}\n")
+    text.add("  spare bags: {figures.spare_bags.exact()}\n")
+    for kind, chance in figures.chance_passed {
       text.add("  {stand.parties[kind].name} passed over: {chance.exact()}\n")
     }
   }
@@ -142,11 +144,12 @@ fn exact_figures(advice: Advice, shown: [Size]) -> Text {
   text
 }
 
-fn objections(stand: Stand, rules: [Figures]) -> Text {
+fn objections(stand: Stand, listed: [Candidate]) -> Text {
   var text = ""
-  for at, rule in rules {
-    if choice.objection(rule, stand.allowed) is some(objection) {
-      text.add("Not acceptable: {stand.rules[at].name}. {reason(stand, rule, objection)}\n")
+  for candidate in listed {
+    Candidate { rule, figures } = candidate
+    if choice.objection(figures, stand.allowed) is some(objection) {
+      text.add("Not acceptable: {rule.name}. {reason(stand, figures, objection)}\n")
     }
   }
 
@@ -154,13 +157,14 @@ fn objections(stand: Stand, rules: [Figures]) -> Text {
 }
 
 fn recommendation(advice: Advice) -> Text {
-  claim result.starts_with("Recommended: {advice.rules[advice.recommended].name}. ")
+  claim result.starts_with("Recommended: {advice.candidates[advice.recommended].rule.name}. ")
 
-  var text = "Recommended: {advice.rules[advice.recommended].name}. "
+  Candidate { rule, figures } = advice.candidates[advice.recommended]
+  var text = "Recommended: {rule.name}. "
   if advice.recommended == 0 {
     text.add("No acceptable rule leaves fewer empty seats.\n")
   } else {
-    rounded = seats_gained(advice.figures, advice.recommended).decimal()
+    rounded = seats_gained(advice, figures).decimal()
     gain = if rounded == "0.0000" { "less than 0.0001" } else { rounded }
     text.add("It fills {gain} more seats per boat than strict order.\n")
   }
@@ -168,17 +172,17 @@ fn recommendation(advice: Advice) -> Text {
   text
 }
 
-fn reason(stand: Stand, rule: Figures, objection: choice.Objection) -> Text {
+fn reason(stand: Stand, figures: Figures, objection: choice.Objection) -> Text {
   match objection {
     :too_many_passes(kind) => {
       name = stand.parties[kind].name
-      times = rule.most_passes[kind].with_noun("time", "times")
+      times = figures.most_passes[kind].with_noun("time", "times")
       "\"{name}\" can be passed {times}, and the limit is {stand.allowed.for_kind(kind).passes}."
     }
     :too_likely(kind) => {
       name = stand.parties[kind].name
       limit = stand.allowed.for_kind(kind).percent else panic("only a limit can be exceeded")
-      chance = percent_above(rule.chance_passed[kind], limit)
+      chance = percent_above(figures.chance_passed[kind], limit)
       "\"{name}\" has a {chance} chance of being passed, which is over {limit}%."
     }
   }

@@ -21,40 +21,41 @@ test "each figure is printed in its own rule's row and its own column" (sample: 
   exact = section(report, "Exact figures")
   has_fleet = advice.stand.boats.size > 1
   var expected_exact = List<Text>()
-  for at, rule in advice.figures {
+  for at, candidate in advice.candidates {
+    figures = candidate.figures
     name = advice.stand.rules[at].name
-    gain = advice.figures[0].empty_seats.minus(rule.empty_seats)
-    exactly = if report.contains("Exactly") { " {rule.empty_seats.exact()}" } else { "" }
-    shares = "{rule.seats_filled.percent()} {rule.leaving_full.percent()}"
+    gain = advice.candidates[0].figures.empty_seats.minus(figures.empty_seats)
+    exactly = if report.contains("Exactly") { " {figures.empty_seats.exact()}" } else { "" }
+    shares = "{figures.seats_filled.percent()} {figures.leaving_full.percent()}"
     expect section(report, "Per boat")[1 + at]
-      == "{name} {rule.empty_seats.decimal()}{exactly} {gain.decimal()} {shares} "
-        + rule.spare_bags.decimal()
+      == "{name} {figures.empty_seats.decimal()}{exactly} {gain.decimal()} {shares} "
+        + figures.spare_bags.decimal()
 
-    by_boat = rule.empty_seats_by_boat.map(seats => seats.decimal()).join(" ")
+    by_boat = figures.empty_seats_by_boat.map(seats => seats.decimal()).join(" ")
     fleet_row = section(report, "Empty seats on each boat").get(1 + at)
     expect if has_fleet { fleet_row == "{name} {by_boat}" } else { fleet_row is none }
 
     var passes_row = "{name}"
-    for kind, most in rule.most_passes {
+    for kind, most in figures.most_passes {
       passes_row.add(
-        if most > 0 { " {rule.chance_passed[kind].percent()} ({most})" } else { " never" }
+        if most > 0 { " {figures.chance_passed[kind].percent()} ({most})" } else { " never" }
       )
     }
 
     expect section(report, "Chance of being passed")[1 + at] == passes_row
 
-    expected_exact.extend(["{name}", "empty seats: {rule.empty_seats.exact()}"])
-    for boat, seats in rule.empty_seats_by_boat {
+    expected_exact.extend(["{name}", "empty seats: {figures.empty_seats.exact()}"])
+    for boat, seats in figures.empty_seats_by_boat {
       if has_fleet {
         expected_exact.push("empty seats on boat {boat}: {seats.exact()}")
       }
     }
 
     expected_exact.push("gain: {gain.exact()}")
-    expected_exact.push("seats filled: {rule.seats_filled.exact()}")
-    expected_exact.push("leave full: {rule.leaving_full.exact()}")
-    expected_exact.push("spare bags: {rule.spare_bags.exact()}")
-    for kind, chance in rule.chance_passed {
+    expected_exact.push("seats filled: {figures.seats_filled.exact()}")
+    expected_exact.push("leave full: {figures.leaving_full.exact()}")
+    expected_exact.push("spare bags: {figures.spare_bags.exact()}")
+    for kind, chance in figures.chance_passed {
       expected_exact.push("party {kind} passed over: {chance.exact()}")
     }
   }
@@ -121,7 +122,7 @@ test "the exact column is left out once any one of its fractions is over 24 char
   var widest_seen = Set<Int>(), share = 2
   while share < 1_000_000 {
     advice = advice_on(stand_of([(1, 0, share), (2, 0, 1)], [(2, 0)]), [rule_of(2)], passes: 1)
-    widest = advice.figures.map(rule => rule.empty_seats.exact().size).max() else 0
+    widest = advice.candidates.map(one => one.figures.empty_seats.exact().size).max() else 0
     widest_seen.add(widest)
     expect write(advice, is_exact: false).contains("Exactly") == (widest <= 24)
     share += share / 2
@@ -158,7 +159,9 @@ fn Lopsided.stand(self) -> Stand {
 
 test "the gain that a recommendation gives is true, and is more than nothing" (mix: Lopsided) {
   advice = advice_on(mix.stand(), [rule_of(2)], passes: 1)
-  gain = advice.figures[0].empty_seats.minus(advice.figures[advice.recommended].empty_seats)
+  gain = advice.candidates[0].figures.empty_seats.minus(
+    advice.candidates[advice.recommended].figures.empty_seats
+  )
   sentence = recommendation(advice)
   if advice.recommended == 0 { return }
 
@@ -187,7 +190,8 @@ test "a chance that's over the limit is printed above it, in the fewest places" 
 
   allowed = Allowance { passes: 0, percent: stand.Hundredths.units(hundredths) }
   advice = Advice(with_rules(stand_of([(1, 0, 1)], [(1, 0)]), [], allowed))
-  sentence = objections(advice.stand, [Figures { ..advice.figures[0], chance_passed: [chance] }])
+  figures = Figures { ..advice.candidates[0].figures, chance_passed: [chance] }
+  sentence = objections(advice.stand, samples.candidates_with([figures]))
   (printed, places) = number_between(sentence, "has a ", "% chance")
   expect number_between(sentence, "is over ", "%.") == (limit, 2)
   expect limit.is_less_than(printed)

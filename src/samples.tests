@@ -1,5 +1,7 @@
 // Small stands for the other tests, written by hand or generated.
 import ./budget { Budget }
+import ./figures { Candidate, Figures }
+import ./fraction { Fraction }
 import ./pattern { Pattern }
 import ./stand {
   Allowance, Allowances, Boat, Description, Hundredths, OwnAllowance, Party, Pick, Rule, Search,
@@ -123,6 +125,29 @@ pub fn SampleOwn.list(self) -> List<OwnAllowance> {
 // The limits for two kinds of party, of which only the second may have its own.
 pub fn for_two(general: Allowance, second: OwnAllowance = OwnAllowance {}) -> Allowances {
   Allowances { general, own: [OwnAllowance {}, second] }
+}
+
+// Made-up figures for a rule that never passes the first kind of party, and passes the second as
+// given.
+pub fn figures_of(
+  empty_seats: Fraction,
+  passes: Int,
+  chance: Fraction = fraction.of(1, 8),
+) -> Figures {
+  Figures {
+    empty_seats,
+    empty_seats_by_boat: [empty_seats],
+    seats_filled: fraction.of(0),
+    leaving_full: fraction.of(0),
+    spare_bags: fraction.of(0),
+    chance_passed: [fraction.of(0), chance],
+    most_passes: [0, passes],
+  }
+}
+
+// For the code that only looks at the figures.
+pub fn candidates_with(all_figures: [Figures]) -> List<Candidate> {
+  all_figures.map(figures => Candidate { rule: rule_of(1), figures })
 }
 
 pub fn merged(full: Pattern) -> Pattern {

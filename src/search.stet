@@ -13,32 +13,30 @@
 // another way. But if nobody in the line had reached `max_passes`, all higher ones are dropped too.
 import ./budget { Budget }
 import ./choice { are_few_enough, first_passed_too_often }
-import ./figures { Figures, solve }
+import ./figures { Candidate, Figures, solve }
 import ./lines { breaks_limit_within }
 import ./walk { Walk }
 import ./room { could_step_ahead }
 import ./stand { Count, Pick, Positive, Rule, Stand, found_prefix }
 import ./tradeoff { Workload }
 
-pub data Found { rule: Rule, figures: Figures }
-
 // A rule that passed some type too often, with each kind's count in the lines that were followed.
 data Dropped { rule: Rule, most_passes: List<Count> }
 
-type Trial = kept(Found) | dropped(Dropped)
+type Trial = kept(Candidate) | dropped(Dropped)
 
 fn Trial.most_passes(self) -> [Count] {
   match self {
-    :kept(found) => found.figures.most_passes
+    :kept(kept) => kept.figures.most_passes
     :dropped(dropped) => dropped.most_passes
   }
 }
 
-pub spec fn are_true(found: [Found], stand: Stand) -> Bool {
+pub spec fn are_true(found: [Candidate], stand: Stand) -> Bool {
   every tried in found { tried.figures.are_true_of(stand, tried.rule) }
 }
 
-spec fn pass_nobody_too_often(found: [Found], stand: Stand) -> Bool {
+spec fn pass_nobody_too_often(found: [Candidate], stand: Stand) -> Bool {
   every tried in found { are_few_enough(tried.figures.most_passes, stand.allowed) }
 }
 
@@ -69,7 +67,7 @@ spec fn is_ruled_out(stand: Stand, window: Int, pick: Pick, people: Int, passes:
 }
 
 spec fn has_each_max_passes(
-  found: [Found],
+  found: [Candidate],
   stand: Stand,
   window: Int,
   pick: Pick,
@@ -82,14 +80,19 @@ spec fn has_each_max_passes(
   }
 }
 
-spec fn has_window(found: [Found], stand: Stand, window: Int) -> Bool {
+spec fn has_window(found: [Candidate], stand: Stand, window: Int) -> Bool {
   every party in stand.parties {
     has_each_max_passes(found, stand, window, :first, party.people)
       and has_each_max_passes(found, stand, window, :largest, party.people)
   }
 }
 
-proof fn more_rules_cover_as_much(found: [Found], more: [Found], stand: Stand, window: Int) {
+proof fn more_rules_cover_as_much(
+  found: [Candidate],
+  more: [Candidate],
+  stand: Stand,
+  window: Int,
+) {
   claim if has_window(found, stand, window) or has_window(more, stand, window) {
     has_window(found + more, stand, window)
   }
@@ -115,7 +118,7 @@ pub fn TooLarge.message(self) -> Text {
 
 // Returns the rules in the order that wins ties. The limits are for all of them together, and leave
 // enough to compare them with each other and with the listed rules.
-pub fn find_rules(stand: Stand, listed: [Figures], limits: Budget = Budget()) -> List<Found> {
+pub fn find_rules(stand: Stand, listed: [Candidate], limits: Budget = Budget()) -> List<Candidate> {
   claim if succeeds { are_true(result, stand) }
 
   // No row of a table could have a rule that passes some type too often, so none is solved.
@@ -131,14 +134,14 @@ pub fn find_rules(stand: Stand, listed: [Figures], limits: Budget = Budget()) ->
   // However low the limits, a search isn't refused if there's nothing for it to find.
   claim if not could_step_ahead(stand) or stand.allowed.loosest_passes() == 0 { succeeds }
 
-  var found = List<Found>(), budget = limits, comparing = Workload()
+  var found = List<Candidate>(), budget = limits, comparing = Workload()
   search = stand.search else return found
 
   // Each acceptable rule is then strict order, so a table has one row. Filling that takes less than
   // each listed rule has already paid for its own figures.
   if stand.allowed.loosest_passes() == 0 or not room.lets_anyone_ahead(stand) { return found }
 
-  for figures in listed { comparing.add(figures, stand.allowed) }
+  for candidate in listed { comparing.add(candidate.figures, stand.allowed) }
   if comparing.steps() > budget.steps { fail too_large_at(1) }
 
   // What a window costs doesn't depend on the ones after it, so a search that stopped at the last
@@ -160,14 +163,14 @@ pub fn find_rules(stand: Stand, listed: [Figures], limits: Budget = Budget()) ->
   found
 }
 
-fn try_window(stand: Stand, window: Positive, edit budget: Budget) -> List<Found> {
+fn try_window(stand: Stand, window: Positive, edit budget: Budget) -> List<Candidate> {
   claim if succeeds {
     are_true(result, stand)
       and pass_nobody_too_often(result, stand)
       and has_window(result, stand, window)
   }
 
-  var sizes = stand.parties.map(party => party.people).sorted(), found = List<Found>()
+  var sizes = stand.parties.map(party => party.people).sorted(), found = List<Candidate>()
   sizes.dedup()
   for done, pick in Pick.all {
     for max_people in sizes {
@@ -188,14 +191,14 @@ fn try_each_max_passes(
   pick: Pick,
   max_people: Positive,
   edit budget: Budget,
-) -> List<Found> {
+) -> List<Candidate> {
   claim if succeeds {
     are_true(result, stand)
       and pass_nobody_too_often(result, stand)
       and has_each_max_passes(result, stand, window, pick, max_people)
   }
 
-  var found = List<Found>()
+  var found = List<Candidate>()
   for max_passes in 1..=stand.allowed.loosest_passes() {
     name = "{found_prefix} window {window}, {pick.name}, max_people {max_people}, "
       + "max_passes {max_passes}"
@@ -226,9 +229,9 @@ const steps_to_begin = 300_000
 fn try_rule(stand: Stand, rule: Rule, edit budget: Budget) -> Trial {
   claim if succeeds {
     match result {
-      :kept(found) => found.rule == rule
-        and found.figures.are_true_of(stand, rule)
-        and are_few_enough(found.figures.most_passes, stand.allowed)
+      :kept(kept) => kept.rule == rule
+        and kept.figures.are_true_of(stand, rule)
+        and are_few_enough(kept.figures.most_passes, stand.allowed)
       :dropped(dropped) =>
         dropped.rule == rule and breaks_limit_within(stand, rule, dropped.most_passes)
     }
@@ -244,7 +247,7 @@ fn try_rule(stand: Stand, rule: Rule, edit budget: Budget) -> Trial {
     }
   }
 
-  :kept(Found { rule, figures: solve(stand, rule, walk, edit budget) })
+  :kept(Candidate { rule, figures: solve(stand, rule, walk, edit budget) })
 }
 
 fn bytes_to_keep(figures: Figures) -> i128 {

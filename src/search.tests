@@ -3,7 +3,8 @@ import ./figures { measure }
 import ./fraction { Fraction }
 import ./model
 import ./samples {
-  Sample, SampleOwn, UpToHundred, UpToThree, rule_of, stand_of, with_own, with_rules,
+  Sample, SampleOwn, UpToHundred, UpToThree, candidates_with, rule_of, stand_of, with_own,
+  with_rules,
 }
 import ./stand { Allowance, OwnAllowance }
 
@@ -11,8 +12,9 @@ fn searching(taxis: Stand, window: Int, passes: Int) -> Stand {
   with_rules(taxis, [], Allowance { passes, percent: none }, search_window: window)
 }
 
-fn search_of(taxis: Stand, limits: Budget = Budget()) -> List<Found> {
-  find_rules(taxis, [measure(taxis, taxis.rules[0]) catch _ { panic("it's small") }], limits)
+fn search_of(taxis: Stand, limits: Budget = Budget()) -> List<Candidate> {
+  figures = measure(taxis, taxis.rules[0]) catch _ { panic("it's small") }
+  find_rules(taxis, [Candidate { rule: taxis.rules[0], figures }], limits)
 }
 
 fn names_found(taxis: Stand) -> List<Text> { search_of(taxis).map(found => "{found.rule.name}") }
@@ -191,7 +193,7 @@ test "the limit is on all of the rules together" {
 
 test "comparing the listed rules counts toward the limit, even with a window of 1" {
   taxis = searching(stand_of([(1, 0, 1), (2, 0, 1)], [(2, 0)]), each(1, 2), passes: 1)
-  listed = List.filled_by(150, i => measure(taxis, rule_of(1 + i)))
+  listed = candidates_with(List.filled_by(150, i => measure(taxis, rule_of(1 + i))))
   limits = Budget(steps: 10_000_000)
   expect find_rules(taxis, listed[..10], limits) succeeds
   expect find_rules(taxis, listed, limits) fails TooLarge { largest_window: none }
@@ -218,7 +220,8 @@ test "listed rules that pass a type too often don't get a search refused" (
     figures
   })
 
-  expect find_rules(taxis, [strict] + over, Budget(steps: 50_000_000)) == search_of(taxis)
+  listed = candidates_with([strict] + over)
+  expect find_rules(taxis, listed, Budget(steps: 50_000_000)) == search_of(taxis)
 }
 
 test "comparing the found rules counts toward the limit" {

@@ -1,14 +1,14 @@
 // What a stricter or a looser limit would buy: the rule to use at each value of one limit.
 import ./choice { is_acceptable }
-import ./figures { Figures }
+import ./figures { Candidate, Figures }
 import ./fraction { Fraction }
 import ./stand { Allowance, Allowances, Count, Hundredths }
 
 // Which of the operator's limits varies. One on chance is counted in hundredths of a percent.
 pub type Limit = passes | chance
 
-// The rule is a position in the list of figures.
-pub data Row { value: Count, rule: Size }
+// A value of the limit, and the position among the candidates of the best rule at that value.
+pub data Row { value: Count, position: Size }
 
 const certain = 10_000
 
@@ -44,24 +44,24 @@ pub fn Limit.set_to(self, value: Count, allowed: Allowances) -> Allowances {
 
 // Returns the lowest value at which the rule is acceptable, or none if a limit that doesn't vary
 // rules it out.
-fn Limit.lowest_for(self, rule: Figures, allowed: Allowances) -> Count? {
+fn Limit.lowest_for(self, figures: Figures, allowed: Allowances) -> Count? {
   claim if result is some(lowest) { lowest <= @highest(allowed) }
   claim every value in 0..=@highest(allowed) {
-    is_acceptable(rule, @set_to(value, allowed)) == (result is some(lowest) and lowest <= value)
+    is_acceptable(figures, @set_to(value, allowed)) == (result is some(lowest) and lowest <= value)
   }
 
-  if choice.objection(rule, @set_to(@highest(allowed), allowed)) is not none { return none }
+  if choice.objection(figures, @set_to(@highest(allowed), allowed)) is not none { return none }
 
   // A type with its own number is within it by now, whatever the operator's is.
   var lowest: Count = 0
   match self {
-    :passes => for kind, most in rule.most_passes {
+    :passes => for kind, most in figures.most_passes {
       if allowed.own[kind].passes is none { lowest = max(lowest, most) }
     }
-    :chance => for kind, chance in rule.chance_passed {
+    :chance => for kind, chance in figures.chance_passed {
       invariant every value: Count {
         (lowest <= value) == every done in 0..kind {
-          if allowed.own[done].percent is none { is_within(rule.chance_passed[done], value) }
+          if allowed.own[done].percent is none { is_within(figures.chance_passed[done], value) }
         }
       }
 
@@ -89,110 +89,122 @@ spec fn Limit.is_unbeaten_below(
   self,
   end: Int,
   chosen: Figures,
-  rules: [Figures],
+  candidates: [Candidate],
   allowed: Allowances,
 ) -> Bool {
   every value in 0..min(end, @highest(allowed) + 1) {
-    every rule in rules {
-      if is_acceptable(rule, @set_to(value, allowed)) {
-        chosen.empty_seats.is_at_most(rule.empty_seats)
+    every other in candidates {
+      if is_acceptable(other.figures, @set_to(value, allowed)) {
+        chosen.empty_seats.is_at_most(other.figures.empty_seats)
       }
     }
   }
 }
 
 // Whether the row's rule is the one to recommend if the operator makes its value their own limit.
-spec fn Limit.recommends(self, row: Row, rules: [Figures], allowed: Allowances) -> Bool {
+spec fn Limit.recommends(self, row: Row, candidates: [Candidate], allowed: Allowances) -> Bool {
   row.value <= @highest(allowed)
-    and row.rule < rules.size
-    and choice.is_best(rules[row.rule], rules, @set_to(row.value, allowed))
-    and choice.wins_ties(row.rule, rules, @set_to(row.value, allowed))
+    and row.position < candidates.size
+    and choice.is_best(candidates[row.position].figures, candidates, @set_to(row.value, allowed))
+    and choice.wins_ties(row.position, candidates, @set_to(row.value, allowed))
 }
 
 // Whether the second row buys something, and nothing can be bought between the two.
-spec fn Limit.is_next(self, above: Row, row: Row, rules: [Figures], allowed: Allowances) -> Bool {
-  above.rule < rules.size
-    and row.rule < rules.size
+spec fn Limit.is_next(
+  self,
+  above: Row,
+  row: Row,
+  candidates: [Candidate],
+  allowed: Allowances,
+) -> Bool {
+  above.position < candidates.size
+    and row.position < candidates.size
     and above.value < row.value
-    and not rules[above.rule].empty_seats.is_at_most(rules[row.rule].empty_seats)
-    and @is_unbeaten_below(row.value, rules[above.rule], rules, allowed)
+    and not candidates[above.position].figures.empty_seats.is_at_most(
+      candidates[row.position].figures.empty_seats
+    )
+    and @is_unbeaten_below(row.value, candidates[above.position].figures, candidates, allowed)
 }
 
 // Returns a row for 0, and one for each value at which the best rule beats the row before it.
-pub fn Limit.rows(self, rules: [Figures], allowed: Allowances) -> List<Row> {
+pub fn Limit.rows(self, candidates: [Candidate], allowed: Allowances) -> List<Row> {
   claim result.size > 0 and result[0].value == 0
-  claim every row in result { @recommends(row, rules, allowed) }
-  claim every i in 1..result.size { @is_next(result[i - 1], result[i], rules, allowed) }
+  claim every row in result { @recommends(row, candidates, allowed) }
+  claim every i in 1..result.size { @is_next(result[i - 1], result[i], candidates, allowed) }
   claim result.last() is some(last)
-    and last.rule < rules.size
-    and @is_unbeaten_below(@highest(allowed) + 1, rules[last.rule], rules, allowed)
+    and last.position < candidates.size
+    and @is_unbeaten_below(
+      @highest(allowed) + 1,
+      candidates[last.position].figures,
+      candidates,
+      allowed,
+    )
 
-  lowest = rules.map(rule => @lowest_for(rule, allowed))
-  var rows: List<Row> = [@row_at(0, rules, allowed)]
+  lowest = candidates.map(candidate => @lowest_for(candidate.figures, allowed))
+  var rows: List<Row> = [@row_at(0, candidates, allowed)]
   loop {
     above = rows[rows.size - 1]
-    value = lowest_to_beat(rules[above.rule], rules, lowest) else return rows
-    row = @row_at(value, rules, allowed)
-    prove @is_unbeaten_below(value, rules[above.rule], rules, allowed)
+    to_beat = candidates[above.position].figures
+    value = lowest_to_beat(to_beat, candidates, lowest) else return rows
+    row = @row_at(value, candidates, allowed)
+    spec seats = candidates[row.position].figures.empty_seats
+    prove @is_unbeaten_below(value, to_beat, candidates, allowed)
 
     // The rival that set this value wasn't acceptable in the row above, and the new row is no
     // worse.
-    prove every at, rival in rules {
-      if lowest[at] == value and not rules[above.rule].empty_seats.is_at_most(rival.empty_seats) {
-        above.value < value
-          and not rules[above.rule].empty_seats.is_at_most(rules[row.rule].empty_seats)
+    prove every at, rival in candidates {
+      if lowest[at] == value and not to_beat.empty_seats.is_at_most(rival.figures.empty_seats) {
+        above.value < value and not to_beat.empty_seats.is_at_most(seats)
       }
     } by {
-      prove not is_acceptable(rival, @set_to(above.value, allowed))
+      prove not is_acceptable(rival.figures, @set_to(above.value, allowed))
 
       // If the row above were as good as the new one, it would be as good as the rival.
-      fraction.order_is_transitive(
-        rules[above.rule].empty_seats,
-        rules[row.rule].empty_seats,
-        rival.empty_seats,
-      )
+      fraction.order_is_transitive(to_beat.empty_seats, seats, rival.figures.empty_seats)
     }
 
     rows.push(row)
   }
 }
 
-fn Limit.row_at(self, value: Count, rules: [Figures], allowed: Allowances) -> Row {
-  claim result.value == value and @recommends(result, rules, allowed)
+fn Limit.row_at(self, value: Count, candidates: [Candidate], allowed: Allowances) -> Row {
+  claim result.value == value and @recommends(result, candidates, allowed)
 
-  rule = choice.best(rules, @set_to(value, allowed)) else panic("strict order passes nobody")
-  Row { value, rule }
+  position =
+    choice.best(candidates, @set_to(value, allowed)) else panic("strict order passes nobody")
+  Row { value, position }
 }
 
 spec fn is_lowest_to_beat(
   least: Count?,
   chosen: Figures,
-  rules: [Figures],
+  candidates: [Candidate],
   lowest: [Count?],
 ) -> Bool {
-  rules.size <= lowest.size
-    and every at, rule in rules {
-      if lowest[at] is some(value) and not chosen.empty_seats.is_at_most(rule.empty_seats) {
+  candidates.size <= lowest.size
+    and every at, other in candidates {
+      if lowest[at] is some(value)
+          and not chosen.empty_seats.is_at_most(other.figures.empty_seats) {
         least is some(bound) and bound <= value
       }
     }
     and if least is not none {
-      any at, rule in rules {
-        lowest[at] == least and not chosen.empty_seats.is_at_most(rule.empty_seats)
+      any at, other in candidates {
+        lowest[at] == least and not chosen.empty_seats.is_at_most(other.figures.empty_seats)
       }
     }
 }
 
 // Returns the lowest value that allows a rule which leaves fewer seats empty than the chosen one.
-fn lowest_to_beat(chosen: Figures, rules: [Figures], lowest: [Count?]) -> Count? {
-  require lowest.size == rules.size
-  claim is_lowest_to_beat(result, chosen, rules, lowest)
+fn lowest_to_beat(chosen: Figures, candidates: [Candidate], lowest: [Count?]) -> Count? {
+  require lowest.size == candidates.size
+  claim is_lowest_to_beat(result, chosen, candidates, lowest)
 
   var least: Count? = none
-  for at, rule in rules {
+  for at, other in candidates {
     value = lowest[at] else continue
     if least is some(so_far) and so_far <= value { continue }
-    if rule.empty_seats.is_less_than(chosen.empty_seats) { least = value }
+    if other.figures.empty_seats.is_less_than(chosen.empty_seats) { least = value }
   }
 
   least
@@ -210,16 +222,16 @@ pub type Workload {
 
 pub fn Workload.new() -> Workload { Workload {} }
 
-pub fn Workload.add(edit self, rule: Figures, allowed: Allowances) {
-  @steps_to_judge += 200 + 60 * rule.most_passes.size
+pub fn Workload.add(edit self, figures: Figures, allowed: Allowances) {
+  @steps_to_judge += 200 + 60 * figures.most_passes.size
 
   // No row allows more passes than the operator does, so such a rule is never compared.
-  if choice.objection(rule, allowed) is some(:too_many_passes(_)) { return }
+  if choice.objection(figures, allowed) is some(:too_many_passes(_)) { return }
 
-  @empty_seats.add(rule.empty_seats)
-  @longest = max(@longest, rule.empty_seats.words())
-  @all_words += rule.empty_seats.words()
-  @steps_to_judge += rule.chance_passed.sum(chance => 3 * chance.words())
+  @empty_seats.add(figures.empty_seats)
+  @longest = max(@longest, figures.empty_seats.words())
+  @all_words += figures.empty_seats.words()
+  @steps_to_judge += figures.chance_passed.sum(chance => 3 * chance.words())
 }
 
 // For each row, every rule is judged by the limits, and compared with another up to three times.

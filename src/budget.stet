@@ -1,4 +1,5 @@
-// The most that solving one rule may take.
+// The most work and memory that a job may take. Each listed rule has a budget to itself, and a
+// search has one for all of the rules that it tries.
 //
 // Each stage works out its cost from the sizes of what it handles, and never looks at the clock or
 // the memory, so a stand is refused on every machine or on none. The costs were fitted so that a

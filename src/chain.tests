@@ -113,11 +113,11 @@ test "a longer list of the same boats needs no larger matrix" (sample: Sample) {
 test "a large matrix, many digits and long numbers are each refused" {
   most = Int.max_value()
   ring = List<List<Size>>.filled_by(300, state => [(state + 1) % 300])
-  (chain, limits) = each(
+  (chain, too_small) = each(
     (ladder(300, 1, 1), Budget(steps: 5_000_000)),
     (ladder(30, 1, most - 1), Budget(steps: 500_000)),
     (Chain { weights: [most], next: ring }, Budget(bytes: 1_000_000)),
   )
-  var budget = copy limits
+  var budget = copy too_small
   expect chain.long_run_visits(edit budget) fails _
 }

@@ -199,12 +199,12 @@ fn Tally.chance_passed(self, kind: Size) -> Fraction {
   Fraction(passed, @arrivals[kind])
 }
 
-// Fails if that would take more than the limits allow. Otherwise they change nothing.
-pub fn measure(stand: Stand, rule: Rule, limits: Budget = Budget()) -> Figures {
+// Fails if that would take more than the budget. Otherwise the budget changes nothing.
+pub fn measure(stand: Stand, rule: Rule, budget: Budget = Budget()) -> Figures {
   claim if succeeds { result.are_true_of(stand, rule) }
 
-  var budget = limits
-  solve(stand, rule, follow_every_line(stand, rule, edit budget), edit budget)
+  var left = budget
+  solve(stand, rule, follow_every_line(stand, rule, edit left), edit left)
 }
 
 // Works out the figures of a rule whose lines have all been followed.

@@ -1,4 +1,5 @@
 import tasks
+import ./budget { Exhausted }
 import ./model
 import ./samples { OneToFour, Sample, rule_of, stand_of }
 
@@ -94,8 +95,8 @@ test "a budget that's too small gives no figures, and any other gives the same" 
 ) {
   set_time_limit(120s)
   expected = measure(sample.stand(), sample.rule())
-  limits = each(Budget(steps: amount(steps)), Budget(bytes: amount(bytes)))
-  figures = measure(sample.stand(), sample.rule(), limits) catch _ { return }
+  budget = each(Budget(steps: amount(steps)), Budget(bytes: amount(bytes)))
+  figures = measure(sample.stand(), sample.rule(), budget) catch _ { return }
   expect figures == expected
 }
 
@@ -106,20 +107,20 @@ test "a rule needs exactly the steps that it pays" (sample: Sample) {
   figures = solve(sample.stand(), sample.rule(), walk, edit left)
   paid = Budget().steps - left.steps
   expect measure(sample.stand(), sample.rule(), Budget(steps: paid)) == figures
-  expect measure(sample.stand(), sample.rule(), Budget(steps: paid - 1)) fails budget.Exhausted {}
+  expect measure(sample.stand(), sample.rule(), Budget(steps: paid - 1)) fails Exhausted {}
 }
 
-test "either limit is enough to refuse a rule" {
-  limits = each(Budget(steps: 1_000_000), Budget(bytes: 100_000))
+test "running out of either steps or bytes refuses a rule" {
+  budget = each(Budget(steps: 1_000_000), Budget(bytes: 100_000))
   taxis = stand_of([(1, 0, 1), (2, 0, 1)], [(3, 0)])
-  expect measure(taxis, rule_of(2), limits) succeeds
-  expect measure(taxis, rule_of(1000), limits) fails budget.Exhausted {}
+  expect measure(taxis, rule_of(2), budget) succeeds
+  expect measure(taxis, rule_of(1000), budget) fails Exhausted {}
 }
 
 // There are only a few states, but each boat's own figure goes through all of the departures.
 test "a long list of boats that nobody fits is refused" {
   taxis = stand_of([(2, 0, 1)], [(2, 0)] + List.filled(1_000, (1, 0)))
-  expect measure(taxis, rule_of(1), Budget(steps: 1_000_000)) fails budget.Exhausted {}
+  expect measure(taxis, rule_of(1), Budget(steps: 1_000_000)) fails Exhausted {}
 }
 
 type Number = window | seats | seats_and_bags | shares | boats | types
@@ -143,8 +144,8 @@ test "whichever number is huge, a rule is solved or refused within its memory" (
   }
 
   taxis = stand_of(parties, boats)
-  limits = Budget(steps: 20_000_000, bytes: 2_000_000)
+  budget = Budget(steps: 20_000_000, bytes: 2_000_000)
   expect tasks.isolated(limits: tasks.Limits { memory: 2_500_000 }, () => {
-    _ = measure(taxis, rule, limits) catch _ {}
+    _ = measure(taxis, rule, budget) catch _ {}
   }) succeeds
 }

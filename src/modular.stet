@@ -3,11 +3,11 @@
 // Two numbers below such a prime can be multiplied, and the product added to another, in an Int.
 pub type Prime = Int where 2 <= it < 1 << 31
 
-// Returns the largest prime that's below the limit.
-pub fn prime_below(limit: Int) -> Prime {
-  require 3 <= limit <= 1 << 31
+// Returns the largest prime that's below the bound.
+pub fn prime_below(bound: Int) -> Prime {
+  require 3 <= bound <= 1 << 31
 
-  var candidate = limit - 1
+  var candidate = bound - 1
   while not is_prime(candidate) { candidate -= 1 }
   candidate
 }

@@ -36,7 +36,7 @@ pub spec fn are_true(found: [Candidate], stand: Stand) -> Bool {
   every tried in found { tried.figures.are_true_of(stand, tried.rule) }
 }
 
-spec fn pass_nobody_too_often(found: [Candidate], stand: Stand) -> Bool {
+spec fn have_allowed_worst_cases(found: [Candidate], stand: Stand) -> Bool {
   every tried in found { are_few_enough(tried.figures.most_passes, stand.allowed) }
 }
 
@@ -116,13 +116,13 @@ pub fn TooLarge.message(self) -> Text {
   "the search is too large to solve: {remedy}"
 }
 
-// Returns the rules in the order that wins ties. The limits are for all of them together, and leave
+// Returns the rules in the order that wins ties. The budget is for all of them together, and leaves
 // enough to compare them with each other and with the listed rules.
-pub fn find_rules(stand: Stand, listed: [Candidate], limits: Budget = Budget()) -> List<Candidate> {
+pub fn find_rules(stand: Stand, listed: [Candidate], budget: Budget = Budget()) -> List<Candidate> {
   claim if succeeds { are_true(result, stand) }
 
   // No row of a table could have a rule that passes some type too often, so none is solved.
-  claim if succeeds { pass_nobody_too_often(result, stand) }
+  claim if succeeds { have_allowed_worst_cases(result, stand) }
 
   // Nothing is left out but what the top of this file lists, so a search is never cut short.
   claim if succeeds and stand.search is some(search) and could_step_ahead(stand) {
@@ -131,10 +131,10 @@ pub fn find_rules(stand: Stand, listed: [Candidate], limits: Budget = Budget()) 
 
   claim if stand.search is none { succeeds and result.is_empty() }
 
-  // However low the limits, a search isn't refused if there's nothing for it to find.
+  // However small the budget, a search isn't refused if there's nothing for it to find.
   claim if not could_step_ahead(stand) or stand.allowed.loosest_passes() == 0 { succeeds }
 
-  var found = List<Candidate>(), budget = limits, comparing = Workload()
+  var found = List<Candidate>(), left = budget, comparing = Workload()
   search = stand.search else return found
 
   // Each acceptable rule is then strict order, so a table has one row. Filling that takes less than
@@ -142,16 +142,16 @@ pub fn find_rules(stand: Stand, listed: [Candidate], limits: Budget = Budget()) 
   if stand.allowed.loosest_passes() == 0 or not room.lets_anyone_ahead(stand) { return found }
 
   for candidate in listed { comparing.add(candidate.figures, stand.allowed) }
-  if comparing.steps() > budget.steps { fail too_large_at(1) }
+  if comparing.steps() > left.steps { fail too_large_at(1) }
 
   // What a window costs doesn't depend on the ones after it, so a search that stopped at the last
   // one to be paid for would be solved.
   for window in 2..=search.window {
     invariant every done in 2..window { has_window(found, stand, done) }
 
-    latest = try_window(stand, window, edit budget) catch _ { fail too_large_at(window) }
+    latest = try_window(stand, window, edit left) catch _ { fail too_large_at(window) }
     for tried in latest { comparing.add(tried.figures, stand.allowed) }
-    if comparing.steps() > budget.steps { fail too_large_at(window) }
+    if comparing.steps() > left.steps { fail too_large_at(window) }
 
     prove every done in 2..=window { has_window(found + latest, stand, done) } by {
       more_rules_cover_as_much(found, latest, stand, done)
@@ -166,7 +166,7 @@ pub fn find_rules(stand: Stand, listed: [Candidate], limits: Budget = Budget()) 
 fn try_window(stand: Stand, window: Positive, edit budget: Budget) -> List<Candidate> {
   claim if succeeds {
     are_true(result, stand)
-      and pass_nobody_too_often(result, stand)
+      and have_allowed_worst_cases(result, stand)
       and has_window(result, stand, window)
   }
 
@@ -194,7 +194,7 @@ fn try_each_max_passes(
 ) -> List<Candidate> {
   claim if succeeds {
     are_true(result, stand)
-      and pass_nobody_too_often(result, stand)
+      and have_allowed_worst_cases(result, stand)
       and has_each_max_passes(result, stand, window, pick, max_people)
   }
 
@@ -210,7 +210,7 @@ fn try_each_max_passes(
     // A rule's tables are gone by now, so only its figures take room from the next rule.
     budget.free_to(room_before)
     if trial is :kept(kept) {
-      budget.spend(bytes: bytes_to_keep(kept.figures))
+      budget.spend(bytes: bytes_for_candidate(kept.figures))
       found.push(kept)
     }
 
@@ -250,7 +250,11 @@ fn try_rule(stand: Stand, rule: Rule, edit budget: Budget) -> Trial {
   :kept(Candidate { rule, figures: solve(stand, rule, walk, edit budget) })
 }
 
-fn bytes_to_keep(figures: Figures) -> i128 {
+// These are round numbers on the high side.
+// - 1,000 is for the record itself, its four totals and its name, in a list that has spare room.
+// - 200 is for each fraction in a list, with the two allocations for its digits.
+// - 32 is for a word of both numerator and denominator, and as much again that may be unused.
+fn bytes_for_candidate(figures: Figures) -> i128 {
   totals = [figures.empty_seats, figures.seats_filled, figures.leaving_full, figures.spare_bags]
   words = totals.sum(total => total.words())
     + figures.empty_seats_by_boat.sum(seats => seats.words())

@@ -12,9 +12,9 @@ fn searching(taxis: Stand, window: Int, passes: Int) -> Stand {
   with_rules(taxis, [], Allowance { passes, percent: none }, search_window: window)
 }
 
-fn search_of(taxis: Stand, limits: Budget = Budget()) -> List<Candidate> {
+fn search_of(taxis: Stand, budget: Budget = Budget()) -> List<Candidate> {
   figures = measure(taxis, taxis.rules[0]) catch _ { panic("it's small") }
-  find_rules(taxis, [Candidate { rule: taxis.rules[0], figures }], limits)
+  find_rules(taxis, [Candidate { rule: taxis.rules[0], figures }], budget)
 }
 
 fn names_found(taxis: Stand) -> List<Text> { search_of(taxis).map(found => "{found.rule.name}") }
@@ -128,16 +128,16 @@ test "a refusal names the largest window that would be solved" (
 ) {
   set_time_limit(120s)
   taxis = with_own(sample.stand(), own.list())
-  limits = each(Budget(steps: allowed * 300_000), Budget(bytes: allowed * 2_000))
-  _ = search_of(searching(taxis, Int.max_value(), passes), limits) catch refusal {
+  budget = each(Budget(steps: allowed * 300_000), Budget(bytes: allowed * 2_000))
+  _ = search_of(searching(taxis, Int.max_value(), passes), budget) catch refusal {
     if refusal.largest_window is some(window) {
       largest = searching(taxis, window, passes)
       expect window >= 2
-      expect search_of(largest, limits) == search_of(largest)
+      expect search_of(largest, budget) == search_of(largest)
     }
 
     next = searching(taxis, (refusal.largest_window else 1) + 1, passes)
-    expect search_of(next, limits) fails TooLarge { .. }
+    expect search_of(next, budget) fails TooLarge { .. }
     return
   }
 }
@@ -150,11 +150,11 @@ test "a search that's solved is still solved with a lower limit on passes, or an
   allowed: Allowed,
 ) {
   set_time_limit(120s)
-  limits = Budget(steps: allowed * 600_000)
+  budget = Budget(steps: allowed * 600_000)
   taxis = with_own(sample.stand(), types.list())
-  _ = search_of(searching(taxis, window: 3, passes: 3), limits) catch _ { return }
+  _ = search_of(searching(taxis, window: 3, passes: 3), budget) catch _ { return }
   own = Allowance { passes, percent: stand.Hundredths(percent) }
-  expect search_of(with_rules(taxis, [], own, search_window: 3), limits) succeeds
+  expect search_of(with_rules(taxis, [], own, search_window: 3), budget) succeeds
 }
 
 type CoachSeats = Int where 10 <= it <= 30
@@ -180,23 +180,23 @@ test "loose limits that allow no more rules add little to a search's work" (
     own.push(if is_loose { OwnAllowance { passes: 1_000_000 } } else { OwnAllowance {} })
   }
 
-  limits = Budget(steps: 5 * (Budget().steps - left.steps))
-  expect search_of(with_own(tight, own), limits) == expected
+  budget = Budget(steps: 5 * (Budget().steps - left.steps))
+  expect search_of(with_own(tight, own), budget) == expected
 }
 
-test "the limit is on all of the rules together" {
+test "the budget is for all of the rules together" {
   taxis = searching(stand_of([(1, 0, 1), (2, 0, 1)], [(2, 0)]), window: 10, passes: 1)
-  limits = each(Budget(steps: 3_000_000), Budget(bytes: 30_000))
-  expect search_of(taxis, limits) fails TooLarge { .. }
-  for found in search_of(taxis) { expect measure(taxis, found.rule, limits) succeeds }
+  budget = each(Budget(steps: 3_000_000), Budget(bytes: 30_000))
+  expect search_of(taxis, budget) fails TooLarge { .. }
+  for found in search_of(taxis) { expect measure(taxis, found.rule, budget) succeeds }
 }
 
-test "comparing the listed rules counts toward the limit, even with a window of 1" {
+test "comparing the listed rules counts toward the budget, even with a window of 1" {
   taxis = searching(stand_of([(1, 0, 1), (2, 0, 1)], [(2, 0)]), each(1, 2), passes: 1)
   listed = candidates_with(List.filled_by(150, i => measure(taxis, rule_of(1 + i))))
-  limits = Budget(steps: 10_000_000)
-  expect find_rules(taxis, listed[..10], limits) succeeds
-  expect find_rules(taxis, listed, limits) fails TooLarge { largest_window: none }
+  budget = Budget(steps: 10_000_000)
+  expect find_rules(taxis, listed[..10], budget) succeeds
+  expect find_rules(taxis, listed, budget) fails TooLarge { largest_window: none }
 }
 
 type UpToThreeHundred = Int where 0 <= it <= 300
@@ -224,12 +224,12 @@ test "listed rules that pass a type too often don't get a search refused" (
   expect find_rules(taxis, listed, Budget(steps: 50_000_000)) == search_of(taxis)
 }
 
-test "comparing the found rules counts toward the limit" {
+test "comparing the found rules counts toward the budget" {
   taxis = searching(stand_of([(1, 0, 1), (2, 0, 1)], [(2, 0)]), window: 20, passes: 1)
   var left = Budget()
   for window in 2..=20 { _ = try_window(taxis, window, edit left) }
-  limits = Budget(steps: Budget().steps - left.steps)
-  expect search_of(taxis, limits) fails TooLarge { largest_window: 19 }
+  budget = Budget(steps: Budget().steps - left.steps)
+  expect search_of(taxis, budget) fails TooLarge { largest_window: 19 }
 }
 
 test "a refusal only names a window if there's one to name" {

@@ -215,14 +215,16 @@ fn lowest_to_beat(chosen: Figures, candidates: [Candidate], lowest: [Count?]) ->
 // limit their own can't get a search refused.
 pub type Workload {
   empty_seats: Set<Fraction> = Set(),  // A table has at most one row for each.
-  longest: Size = 0,
-  all_words: i128 = 0,
-  steps_to_judge: i128 = 0,
+  longest: Size = 0,                   // the words in the longest of those fractions
+  all_words: i128 = 0,                 // the words in every compared rule's empty seats
+  steps_to_judge: i128 = 0,            // to test each rule against the limits once
 }
 
 pub fn Workload.new() -> Workload { Workload {} }
 
 pub fn Workload.add(edit self, figures: Figures, allowed: Allowances) {
+  // These are round numbers on the high side: 200 to look at a rule at all, and 60 for each type,
+  // to look up its limits and to allocate the two products that test its chance.
   @steps_to_judge += 200 + 60 * figures.most_passes.size
 
   // No row allows more passes than the operator does, so such a rule is never compared.
@@ -231,10 +233,13 @@ pub fn Workload.add(edit self, figures: Figures, allowed: Allowances) {
   @empty_seats.add(figures.empty_seats)
   @longest = max(@longest, figures.empty_seats.words())
   @all_words += figures.empty_seats.words()
+
+  // Testing a chance goes through its words three times, for two products and their comparison.
   @steps_to_judge += figures.chance_passed.sum(chance => 3 * chance.words())
 }
 
-// For each row, every rule is judged by the limits, and compared with another up to three times.
+// The best rule is chosen for each row of two tables, and once more to be recommended. Each time,
+// every rule is judged, and compared with another up to three times, at two long products each.
 pub fn Workload.steps(self) -> i128 {
   (2 * @empty_seats.size + 1) * (@steps_to_judge + 6 * @all_words * @longest)
 }

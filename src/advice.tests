@@ -1,6 +1,6 @@
 import ./model
 import ./samples {
-  Sample, SampleOwn, UpToHundred, UpToThree, rule_of, stand_of, with_own, with_rules,
+  OneToThree, Sample, SampleOwn, UpToHundred, UpToThree, rule_of, stand_of, with_own, with_rules,
 }
 import ./stand { Allowance, OwnAllowance }
 
@@ -42,12 +42,10 @@ test "a type's limits change no rule's figures" (sample: Sample, own: SampleOwn)
   expect Advice(with_own(taxis, own.list())).candidates == Advice(taxis).candidates
 }
 
-type UpToWindowThree = Int where 1 <= it <= 3
-
 // No sample has a party of more than four.
 test "a search recommends what listing every rule would" (
   sample: Sample,
-  window: UpToWindowThree,
+  window: OneToThree,
   passes: UpToThree?,
   percent: UpToHundred?,
   own: SampleOwn,

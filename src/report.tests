@@ -1,6 +1,6 @@
 import big { Integer }
 import ./samples {
-  OneToFour, Sample, SampleOwn, UpToHundred, rule_of, stand_of, with_own, with_rules,
+  OneToFour, OneToThree, Sample, SampleOwn, UpToHundred, rule_of, stand_of, with_own, with_rules,
 }
 import ./stand { Allowance, Rule }
 
@@ -87,8 +87,6 @@ test "a found rule only joins the tables if it's recommended, and is never objec
   expect report.contains("\nRecommended: {found}. It fills ")
 }
 
-type UpToWindowThree = Int where 1 <= it <= 3
-
 fn Sample.advice(self, window: Int, allowed: Allowance, types: SampleOwn) -> Advice {
   Advice(with_rules(with_own(@stand(), types.list()), [@rule()], allowed, search_window: window))
 }
@@ -96,7 +94,7 @@ fn Sample.advice(self, window: Int, allowed: Allowance, types: SampleOwn) -> Adv
 // The limit and the name are read from the report, as the operator would read them.
 test "making a row's limit my own gets that row's rule recommended" (
   sample: Sample,
-  window: UpToWindowThree,
+  window: OneToThree,
   passes: OneToFour,
   percent: UpToHundred?,
   types: SampleOwn,

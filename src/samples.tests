@@ -38,6 +38,8 @@ pub fn rule_of(
 }
 
 pub type UpToThree = Int where 0 <= it <= 3
+pub type OneToThree = Int where 1 <= it <= 3
+pub type TwoOrThree = Int where 2 <= it <= 3
 pub type OneToFour = Int where 1 <= it <= 4
 
 pub data SampleParty { people: OneToFour, bags: UpToThree, share: OneToFour }

@@ -3,8 +3,8 @@ import ./figures { measure }
 import ./fraction { Fraction }
 import ./model
 import ./samples {
-  Sample, SampleOwn, UpToHundred, UpToThree, candidates_with, rule_of, stand_of, with_own,
-  with_rules,
+  Sample, SampleOwn, TwoOrThree, UpToHundred, UpToThree, candidates_with, rule_of, stand_of,
+  with_own, with_rules,
 }
 import ./stand { Allowance, OwnAllowance }
 
@@ -76,11 +76,9 @@ test "a search takes no work exactly when the model has nobody step ahead" (samp
   }
 }
 
-type UpToWindowThree = Int where 2 <= it <= 3
-
 test "a search keeps just the rules that measuring each in full shows to be within the limits" (
   sample: Sample,
-  window: UpToWindowThree,
+  window: TwoOrThree,
   passes: UpToThree,
   are_loose: [Bool; 3],
 ) {
@@ -108,7 +106,7 @@ test "a search keeps just the rules that measuring each in full shows to be with
 
 test "a found rule has the same figures when it's listed" (
   sample: Sample,
-  window: UpToWindowThree,
+  window: TwoOrThree,
   passes: UpToThree,
 ) {
   set_time_limit(120s)

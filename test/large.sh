@@ -1,33 +1,23 @@
 #!/bin/sh
 # Solves a stand with tens of thousands of states and fractions of hundreds of digits.
-set -eu
+. "$(dirname "$0")/helpers.sh"
 
-cat > stand.json <<'END'
-{
-  "parties": [
-    {"name": "solo", "people": 1, "bags": 1, "share": 13},
-    {"name": "hiker", "people": 1, "bags": 3, "share": 7},
-    {"name": "couple", "people": 2, "bags": 2, "share": 29},
-    {"name": "cruise pair", "people": 2, "bags": 4, "share": 15},
-    {"name": "trio", "people": 3, "bags": 3, "share": 11},
-    {"name": "family", "people": 4, "bags": 5, "share": 14},
-    {"name": "five", "people": 5, "bags": 4, "share": 6},
-    {"name": "group", "people": 6, "bags": 7, "share": 5}
-  ],
-  "boats": [{"name": "taxi", "seats": 10, "bags": 12}],
-  "rules": [
-    {"name": "capped", "window": 4, "max_passes": 2},
-    {"name": "uncapped", "window": 4}
-  ],
-  "allowed": {"passes": 2}
+eight_types() {
+  party solo 1 1 13
+  party hiker 1 3 7
+  party couple 2 2 29
+  party 'cruise pair' 2 4 15
+  party trio 3 3 11
+  party family 4 5 14
+  party five 5 4 6
+  party group 6 7 5
 }
-END
 
-"$PROGRAM" --exact stand.json > out
-cat out
-grep -Eq '^capped +1\.0194 ' out
-grep -Eq '^uncapped +0\.9732 ' out
-grep -Eq '^uncapped +never .* 58\.39% \(14\)$' out
-grep -Eq '^  empty seats: [0-9]{200,}/[0-9]{200,}$' out
-grep -q '^Not acceptable: uncapped\.' out
-grep -q '^Recommended: capped\.' out
+stand parties="$(eight_types)" rules="$(rule capped 4 2; rule uncapped 4)" allowed='{"passes": 2}' |
+  solve --exact
+expect_line out '^capped +1\.0194 '
+expect_line out '^uncapped +0\.9732 '
+expect_line out '^uncapped +never .* 58\.39% \(14\)$'
+expect_line out '^  empty seats: [0-9]{200,}/[0-9]{200,}$'
+expect_line out '^Not acceptable: uncapped\.'
+expect_line out '^Recommended: capped\.'

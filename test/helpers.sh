@@ -107,3 +107,20 @@ refuse_within() {
   [ ! -s out ] && [ "$(wc -l < err)" = 1 ] || fail "a refusal printed: $(cat out err)"
   expect_line err "$2"
 }
+
+# Prints how a report ends if its search finds nothing. Takes strict order's empty seats.
+ending_in_strict_order() {
+  cat <<END
+Best rule for each limit on passes
+Rule          Limit  Empty seats    Gain
+strict order      0  $(printf %11s "$1")  0.0000
+
+Best rule for each limit on chance
+Rule          Limit  Empty seats    Gain
+strict order  0.00%  $(printf %11s "$1")  0.0000
+
+Decimals are rounded from exact fractions, which --exact prints.
+
+Recommended: strict order. No acceptable rule leaves fewer empty seats.
+END
+}

@@ -1,38 +1,14 @@
 #!/bin/sh
 # No pass is allowed, so hundreds of listed rules with long fractions give a search nothing to do.
-set -eu
+. "$(dirname "$0")/helpers.sh"
 
-# Takes the search's window.
-solve() {
-  "$PROGRAM" - <<END
-{
-  "parties": [
-    {"name": "solo", "people": 1, "bags": 0, "share": 1000000000000000001},
-    {"name": "couple", "people": 2, "bags": 0, "share": 1000000000000000000}
-  ],
-  "boats": [{"name": "taxi", "seats": 2, "bags": 0}],
-  "rules": [$(seq 2 301 | sed 's/.*/{"name": "r&", "window": &, "max_passes": 1}/' | paste -s -d , -)],
-  "search": {"window": $1},
-  "allowed": {"passes": 0}
-}
-END
-}
+many_rules=$(for window in $(seq 2 301); do rule "r$window" "$window" 1; done)
+ending_in_strict_order 0.2000 > expected
 
 for window in 2 1; do
-  solve $window > out
+  stand parties="$(solos_and_couples 1000000000000000001 1000000000000000000)" \
+    boats="$(boat taxi 2 0)" rules="$many_rules" search_window=$window allowed='{"passes": 0}' |
+    solve
   [ "$(grep -c '^Not acceptable: ' out)" = 300 ]
-  sed -n '/^Best rule/,$p' out | grep -v '^Not acceptable: ' > tables
-  diff - tables <<'END'
-Best rule for each limit on passes
-Rule          Limit  Empty seats    Gain
-strict order      0       0.2000  0.0000
-
-Best rule for each limit on chance
-Rule          Limit  Empty seats    Gain
-strict order  0.00%       0.2000  0.0000
-
-Decimals are rounded from exact fractions, which --exact prints.
-
-Recommended: strict order. No acceptable rule leaves fewer empty seats.
-END
+  sed -n '/^Best rule/,$p' out | grep -v '^Not acceptable: ' | diff expected -
 done

@@ -72,7 +72,9 @@ pub spec fn Events.agree_with(self, stand: Stand, before: Day, after: Day) -> Bo
     }
 }
 
-// Whether the dock and these events are true of the day, once that party has come.
+// Whether the dock and these events are true of the day, once that party has come. This is what
+// says that nobody vanishes: each ticket is waiting or has boarded, once, with its own kind and
+// passes. It needs a day that the dock agreed with, and `scene_after` gives one for any line.
 pub spec fn carries_on(stand: Stand, day: Day, kind: Size, dock: Dock, events: Events) -> Bool {
   later = day.after_joining(kind).after_moves(events.moves)
   dock.agrees_with(stand, later) and events.agree_with(stand, day, later)
@@ -231,9 +233,6 @@ fn Dock.board(edit self, stand: Stand, at: Size) -> Waiting {
   }
 
   claim every i in at..@line.size { @line[i] == (old @line)[i + 1] }
-  claim every kind: Size {
-    of_kind(@line, kind) + Int(result.kind == kind) == of_kind(old @line, kind)
-  }
 
   boarding = @line.remove(at)
   for i in 0..at { @line[i].passes += 1 }
@@ -260,10 +259,6 @@ fn Dock.leave(edit self, stand: Stand) -> Departure {
   departure
 }
 
-spec fn of_kind(parties: [Waiting], kind: Size) -> Int {
-  parties.count(party => party.kind == kind)
-}
-
 // Brings the next party into view, and loads boats until the dispatcher has to see another. That
 // always comes, since the party at the front takes the first boat that has room for it.
 fn Dock.admit(edit self, stand: Stand, rule: Rule, kind: Size) -> Events {
@@ -277,13 +272,7 @@ fn Dock.admit(edit self, stand: Stand, rule: Rule, kind: Size) -> Events {
   claim before Dock.leave(dock, _) { dock.must_leave(stand, rule) }
   claim @must_look(stand, rule)
 
-  // Each party that came has either boarded or is still waiting.
-  claim every other: Size {
-    of_kind(@line, other) + of_kind(result.boarded, other)
-      == of_kind(old @line, other) + Int(other == kind)
-  }
-
-  // Every count of passes, people and bags stays true, whatever the day has been like so far.
+  // Nobody vanishes and every count stays true, whatever the day has been like so far.
   claim every day: Day {
     if (old self).agrees_with(stand, day) { carries_on(stand, day, kind, self, result) }
   }
@@ -334,11 +323,6 @@ pub fn Dock.after(self, stand: Stand, rule: Rule, kind: Size) -> Arrival {
   claim result.dock.must_look(stand, rule)
 
   // Nobody vanishes, and every count of passes, people and bags stays true.
-  claim every other: Size {
-    of_kind(result.dock.line, other) + of_kind(result.events.boarded, other)
-      == of_kind(@line, other) + Int(other == kind)
-  }
-
   claim every day: Day {
     if @agrees_with(stand, day) { carries_on(stand, day, kind, result.dock, result.events) }
   }
@@ -347,6 +331,9 @@ pub fn Dock.after(self, stand: Stand, rule: Rule, kind: Size) -> Arrival {
   events = dock.admit(stand, rule, kind)
   Arrival { dock, events }
 }
+
+// The three proofs below are results in their own right, so nothing calls them. README.md rests on
+// all three, and search.stet on the first two. Each is about one move, and not a whole line.
 
 // Whether the two rules let the same types of party step ahead, and of the same parties in this
 // line.

@@ -8,6 +8,10 @@
 //   is passed beyond that limit anyway. Then it acts like the limit itself.
 // - If nobody could ever step ahead, every rule is strict order.
 //
+// dock.stet proves these for one move at a time: the first three by
+// `unreached_numbers_change_no_move`, and the last by `only_the_front_boards`. That whole rules are
+// then alike is tested, in advice.tests and search.tests.
+//
 // No row of a table could have a rule that passes some type too often, so a rule is dropped at the
 // first line that does. A higher `max_passes` may still be acceptable, since it serves that line in
 // another way. But if nobody in the line had reached `max_passes`, all higher ones are dropped too.

@@ -1,20 +1,20 @@
 # water-taxis
 
-Works out how full shared water taxis leave when parties can't be split, and what it gains and
-costs to call a party forward. You give it the mix of parties and the boats, and list some rules or
-have it search for them. For a line that never empties, it reports each rule's empty seats per boat
-and each type of party's chance of being passed over, and recommends the best rule that you'd
-accept. Nothing is simulated: it finds every state that the front of the line can be in, and solves
-for the long run in exact fractions.
+Travelers queue for shared water taxis in parties that can't be split, so boats often leave with
+empty seats. Calling a smaller party forward fills some of those seats, but it passes over the
+people ahead. This command helps an operator to choose a rule for when to do that.
 
-    stet build -o tmp/water-taxis
-    tmp/water-taxis examples/airport.json
-    tmp/water-taxis --exact examples/airport.json    # also prints the fractions
-    tmp/water-taxis examples/search.json             # finds the rule for you
+You describe a *stand*, which is the place where the line forms: the types of party that come, the
+boats that they leave in, and how much passing over you'll accept. You list some rules, or have the
+command search for them. For a line that never empties, it reports each rule's empty seats per boat
+and each type's chance of being passed over, and it recommends the best rule that you'd accept.
+Nothing is simulated. It finds every state that the front of the line can be in, and solves for the
+long run in exact fractions.
 
-## The input
+## A first run
 
-A JSON file, or `-` for standard input:
+The stand in examples/small.json has as many solos as couples, and a boat with two seats. Its one
+rule lets the second party in line step ahead, and nobody may be passed more than once.
 
 ```json
 {
@@ -28,14 +28,55 @@ A JSON file, or `-` for standard input:
 }
 ```
 
-A `share` is a whole number that says how often that type of party comes, such as a percentage or a
-count from a survey. Boats come in turn, in the order listed. `rules` may be left out.
+Build the command, and run it on that file:
+
+```sh
+stet build -o tmp/water-taxis
+tmp/water-taxis examples/small.json
+```
+
+It prints this report:
+
+```text
+Per boat
+Rule          Empty seats  Exactly    Gain  Seats filled  Leave full  Spare bags
+strict order       0.2000      1/5  0.0000        90.00%      80.00%      0.0000
+next               0.0909     1/11  0.1091        95.45%      90.91%      0.0000
+
+Chance of being passed over (and the most times it can happen to one party)
+Rule           solo      couple
+strict order  never       never
+next          never  14.29% (1)
+
+Decimals are rounded from exact fractions, which --exact prints.
+
+Recommended: next. It fills 0.1091 more seats per boat than strict order.
+```
+
+*Strict order*, where nobody steps ahead, is always included. *Gain* is the seats that a rule fills
+beyond it, *leave full* is the share of boats with no empty seat, and *spare bags* is unused room
+for luggage. Add `--exact` to get every figure as a fraction too, or give `-` in place of the file
+to read standard input.
+
+For a more realistic stand, run examples/airport.json. It has five types of party with their
+luggage, a boat with ten seats, and five rules. This page calls it *the airport*.
+
+The exit code is 1 if the stand is rejected or too large to solve, 2 for a wrong command line or a
+file that can't be read, and 3 if the report couldn't be written. If the report's reader goes away,
+as with `| head`, it's 141.
+
+## Describing your stand
+
+Each type of party has its `people`, its `bags` and a `share`. The share is a whole number of 1 or
+more that says how often that type comes, such as a percentage or a count from a survey. The shares
+have to add up to less than 2^63. Each boat has its `seats` and its room for `bags`, and the boats
+come in turn, in the order listed. You may leave out `rules`.
 
 Each party is taken to be **drawn from the mix afresh**, whoever came before it. If like parties
 come together, as when a coach unloads ten couples, the figures can be well off, and that includes
-the gains and the chances of being passed. In a simulation of the airport example where half of the
-parties just repeat the type before them, "largest of 3" gains about 0.52 seats a boat, and not
-0.75. The worst cases hold even then, since they cover every order in which the parties could come.
+the gains and the chances of being passed. In a simulation of the airport where half of the parties
+just repeat the type before them, "largest of 3" gains about 0.52 seats a boat, and not 0.75. The
+worst cases hold even then, since they cover every order in which the parties could come.
 
 The party at the front boards whenever it fits. If it doesn't, the rule may call forward one that
 does. That passes over everyone ahead of it once, and the line moves up. The boat leaves when nobody
@@ -65,33 +106,9 @@ yours, so `{}` is the same as having none. Your own `allowed`, with its `passes`
 rule is acceptable when each type is within the limits that apply to it. They never change who
 boards under a rule, or its figures.
 
-## The report
-
-```text
-Per boat
-Rule          Empty seats  Exactly    Gain  Seats filled  Leave full  Spare bags
-strict order       0.2000      1/5  0.0000        90.00%      80.00%      0.0000
-next               0.0909     1/11  0.1091        95.45%      90.91%      0.0000
-
-Chance of being passed over (and the most times it can happen to one party)
-Rule           solo      couple
-strict order  never       never
-next          never  14.29% (1)
-
-Decimals are rounded from exact fractions, which --exact prints.
-
-Recommended: next. It fills 0.1091 more seats per boat than strict order.
-```
-
-Strict order, where nobody steps ahead, is always included. *Gain* is the seats that a rule fills
-beyond it, *leave full* is the share of boats with no empty seat, and *spare bags* is unused room
-for luggage. The exit code is 1 if the description is rejected or too large to solve, 2 for a wrong
-command line or a file that can't be read, and 3 if the report couldn't be written. If its reader
-goes away, as with `| head`, it's 141.
-
 ## Searching for the rule
 
-examples/search.json has the same parties and boat, and ends with this in place of `rules`:
+The stand in examples/search.json is the small one again, but it lists no rules and ends with this:
 
 ```json
   "search": {"window": 3},
@@ -100,10 +117,20 @@ examples/search.json has the same parties and boat, and ends with this in place 
 
 That covers every rule that you could write with a window from 2 to 3: either `pick`, any
 `max_people` or none, and any `max_passes` or none. They compete with strict order and any rules
-that you list, under the limits that apply to each type. If a found rule is recommended, it's the
-last row of the tables above. Two more tables show what a stricter or a looser limit would do:
+that you list, under the limits that apply to each type. Running
+`tmp/water-taxis examples/search.json` prints this:
 
 ```text
+Per boat
+Rule                                                Empty seats  Exactly    Gain  Seats filled  Leave full  Spare bags
+strict order                                             0.2000      1/5  0.0000        90.00%      80.00%      0.0000
+found: window 2, first, max_people 1, max_passes 1       0.0909     1/11  0.1091        95.45%      90.91%      0.0000
+
+Chance of being passed over (and the most times it can happen to one party)
+Rule                                                 solo      couple
+strict order                                        never       never
+found: window 2, first, max_people 1, max_passes 1  never  14.29% (1)
+
 Best rule for each limit on passes
 Rule                                                Limit  Empty seats    Gain
 strict order                                            0       0.2000  0.0000
@@ -120,6 +147,9 @@ Decimals are rounded from exact fractions, which --exact prints.
 Recommended: found: window 2, first, max_people 1, max_passes 1. It fills 0.1091 more seats per boat than strict order.
 ```
 
+If a found rule is recommended, it joins the usual tables as their last row. The two new tables show
+what a stricter or a looser limit would do.
+
 The first goes from 0 to your own `passes`, and keeps your `percent`. The second goes from 0.00% to
 100.00%, and keeps your `passes`. Each has a row for its first limit, and one for each limit at
 which the recommended rule leaves fewer empty seats than the row above. So a chance of 28.091% first
@@ -128,7 +158,7 @@ shows at 28.10%. If you don't mind how often a party is passed, set `passes` to 
 Only your own limits vary. A type's own numbers hold in every row, so the first row needn't be
 strict order.
 
-## The limits
+## How large a stand can be
 
 Each rule, including strict order, may take **40 billion steps** of work and **1.6 GB** of tables.
 Both are counted from the sizes of the problem, such as its states and the length of its fractions,
@@ -140,8 +170,9 @@ either limit, there's no report, and the first such rule is named:
 water-taxis: the rule "everyone" is too large to solve: try a smaller window, a lower max_passes or fewer types of party
 ```
 
-Work grows steeply with the window, and with the square of the seats and of the boats listed. Boats
-that are all alike only need to be listed once.
+Each listed rule has those limits to itself, so a stand with many large rules can take longer than a
+minute. Work grows steeply with the window, and with the square of the seats and of the boats
+listed. Boats that are all alike only need to be listed once.
 
 | Stand | Solved | Refused |
 |-|-|-|
@@ -153,7 +184,7 @@ that are all alike only need to be listed once.
 A search begins once strict order and the listed rules are solved. **The whole search** may then
 take **40 billion steps**, for all of its rules and for comparing them, and **1.6 GB** at any one
 time. So it too ends within about a minute and 2 GB, whatever its window. Over that, there's no
-report:
+report, and the message names the largest window of 2 or more that would be solved, if there is one:
 
 ```text
 water-taxis: the search is too large to solve: the largest search window that would be solved is 6
@@ -161,97 +192,88 @@ water-taxis: the search is too large to solve: the largest search window that wo
 
 | Search | Solved | Refused |
 |-|-|-|
-| The airport example | A window of 6, in 3 s | 7 |
+| The airport | A window of 6, in 3 s | 7 |
 | The same, with `passes` at 1000000 | A window of 4, in 2 s | 5 |
 | The same, with `passes` at 2 and any one type's own at 1000000 | A window of 6, in 3 s | 7 |
 | examples/search.json | A window of 279, in 5 s | 280 |
 
 A search's work grows with the rules that keep every type within its limit on passes. It drops any
 other rule at the first line that passes someone too often, so a loose limit for one type usually
-costs little unless it allows more rules. Dropping a rule isn't free, though, and a large enough
-window is still refused. A listed rule that passes someone too often is measured and shown, but the
-search doesn't have to compare it.
+costs little unless it allows more rules. Dropping a rule isn't free, though, so a huge window can
+be refused even when some types are held to 0 passes. A listed rule that passes someone too often is
+measured and shown, but the search doesn't have to compare it. A limit on chance never saves a
+search any work, even at 0%.
 
 A search is **never refused**, whatever its window, if every type is held to 0 passes. Nor is it if
 nobody could ever step ahead, which is when no boat ever has room for one type of party and not for
 another.
 
-## What's proved, and what's only checked
+## What's proved, and what's only tested
 
-The proofs cover every run that finishes, and rely on the claims of Stet's own libraries. They're
-about the stand once it's been read, and the answers before they're printed. Reading your file and
-writing those answers into the report are only tested.
+What's proved holds for every stand and every line that could form, in any run that finishes. The
+proofs rely on the claims of Stet's own libraries. They begin once your file has been read, and they
+end at the answers. Of the report itself, it's only proved that it's printed whenever a run on a
+stand exits with 0, and that its last line names the rule that was chosen.
 
-The claims about passes and boats are stated on a record of the day that numbers each party
-(src/day.stet), and not on the program's own counters.
+### Proved
 
-**Proved**
+- **Nobody is passed over more often than you allow.** Under the recommended rule, no party is
+  passed more often than its type's own limit, or than yours if it has none. A pass is a party that
+  came later and boarded sooner. The worst case that's worked out for each rule is exact, since no
+  line is worse and some line is that bad, and it's never above the rule's own `max_passes`.
+- **No party is split or lost, and no boat is overloaded.** Each party that has come is either
+  waiting or on one boat, whole and with its luggage. The boats come in turn, and none holds more
+  passengers or bags than it has room for.
+- **Boats are loaded as the rule says.** A party at the front that fits always boards next, any
+  other that boards is the one that the rule calls, and a boat only leaves when nobody in view may
+  board. The limits in an `allowed` never change who boards next.
+- **Empty seats per boat and the chances of being passed are exact.** They're the averages over a
+  *steady state*, in which the chance of each situation at the stand stays the same as more parties
+  come. The solver that finds that state isn't proved, so its answer is checked on every run, and
+  it's proved that the check lets no wrong answer through.
+- **The recommended rule is the best acceptable one** of those that were listed or tried, since none
+  of them leaves fewer empty seats. A tie goes to the milder worst case, and then to strict order,
+  the listed rules and the found ones, in that order.
+- **Each row in a table of limits has the best rule at its limit,** of those listed or tried. It
+  leaves fewer empty seats than the row above, and no limit that would earn a row is left out.
+- **A search is never cut short.** If anybody could step ahead, it tries each window, either `pick`,
+  each size of party as `max_people`, and each `max_passes` up to the loosest limit of any type. It
+  drops just the rules under which some line passes a party too often. It skips a higher
+  `max_passes` only if a lower one is never reached, or breaks a limit without being reached. A
+  search is never refused if every type is held to 0 passes, or if nobody could step ahead.
+- **A stand is solved in full, or there's no report.** It's accepted exactly when it has a party and
+  a boat, each party fits some boat, no name is repeated or reserved, and the shares aren't too
+  large. Any other is rejected, for a fault that it does have, before anything is solved. If an
+  accepted stand is too large, the refusal is for the first rule that is, or else for the search,
+  and the exit code is 1.
 
-- Under the recommended rule, nobody in any line is passed more often than their type's own limit,
-  or yours if it has none, whether they've boarded or still wait. A pass is a party that came later
-  and boarded sooner.
-- Each rule's worst case is exact: no line is worse, and some line is that bad. Nobody is passed
-  more often than a rule's own `max_passes`.
-- In any line, each party that has come is either waiting or on one boat, whole and with its
-  luggage. The boats come in turn, and none holds more passengers or luggage than its limits.
-- The party that boards is the one that the rule calls, and a boat only leaves when nobody in the
-  window may board. A party at the front that fits always boards next. No limit in an `allowed`
-  changes the next move: who boards next, or whether the boat leaves.
-- Empty seats per boat and each type's chance of being passed are exact averages over a *steady
-  state*, in which the chance of each situation at the dock stays the same as more parties come.
-- By those figures, the recommended rule is acceptable, and no acceptable rule that was listed or
-  tried leaves fewer empty seats. A tie goes to the milder worst case. If that's tied too, strict
-  order comes first, then the listed rules in order, and then the found ones in the order tried.
-- A search is never refused if every type is held to 0 passes, or if no load leaves any boat with
-  room for one type of party and not for another. In that second case, no rule's next move is ever
-  to call a party forward.
-- Any other search that isn't refused tries each window, either `pick`, each size of party as
-  `max_people`, and each `max_passes` from 1 to the loosest limit that applies to any type. It drops
-  a rule exactly when some line passes a party more often than its type's limit. It only leaves out
-  a `max_passes` if a lower one is never reached, or isn't reached in a line that breaks a limit.
-  All that's said here of a rule's worst case and figures holds for the rules that it keeps.
-- Changing `max_people` doesn't change the next move if the same types of party are within it. Nor
-  does raising or dropping a `max_passes` that nobody in the line has reached.
-- Each row in a table of limits has the best rule at its limit, of those listed or tried, with each
-  type's own limits kept. Each leaves fewer empty seats than the row above, and no limit in the
-  table's range that would earn a row is left out.
-- A stand is accepted exactly when it has a party and a boat, each party fits some boat, no name
-  repeats within a list, no rule has a reserved name, and the shares add up to less than 2^63. The
-  reserved names are "strict order" and, with a search, any that begins with "found:". Any other
-  stand is rejected, for a fault that it does have, and isn't solved.
-- An accepted stand is either solved in full, under every one of its rules, or refused as too large.
-  A refusal is for the first rule that runs out of steps or memory or, if none does, for the search.
-  Then nothing is printed on standard output, and the exit code is 1.
-- If the command line asks for a report and the exit code is 0, the stand was accepted, the report
-  is printed, and its last line has the name of the rule that was chosen. For a found rule, it's
-  only tested that the window, `pick` and numbers in that name are the rule's own.
+### Only tested
 
-**Checked on every run:** the solver isn't proved. Its answer is put back into every balance
-equation, in whole numbers, and is only used if it meets them. It's proved that this check passes
-nothing else.
-
-**Only tested**
-
-- That a run finishes without a panic. That includes the solver finding an answer, and strict order
-  always being acceptable.
-- That no rule which a search leaves out is better than those it tries, that it tries no window
-  larger than yours, and that it goes in the order that wins ties. The tests compare it with listing
-  every rule. src/search.stet has the reasons.
-- That somebody can step ahead whenever a load leaves room for only some types, and that a dropped
-  rule costs a search little.
-- That a row's rule is recommended when the stand is run again with that limit, and that a found
-  rule has the same figures when it's listed.
-- That a type's limits change no rule's figures, and that "Not acceptable" gives the limit that
-  applies to the type that it names.
-- That a refused search names the largest window that would be solved.
-- Which stands and searches are within the limits, and that the counts keep up with the real time
-  and memory. slow/sizes.sh tries that at full size, and isn't part of `stet test`.
-- That a chance that's over the limit is printed as a larger number, and a gain never as nothing.
-- That the built-in rule named "strict order" lets nobody step ahead.
-- That there's only one steady state, so that it's the long run however the day began.
-- The other figures: gain, seats filled, leave full, spare bags and each boat's own empty seats.
-- That fractions are in lowest terms, and how they're rounded.
-- Reading the JSON, the wording of errors, the other exit codes and the rest of the report.
+- **Reading and writing are only tested.** That covers the JSON, the wording of errors, the other
+  exit codes, rounding, reducing fractions, and the rest of the report. It includes that a found
+  rule's name gives its own numbers, that "Not acceptable" gives the right limit, that a chance over
+  a limit is printed as a larger number, and that a gain is never called nothing.
+- **The other figures are only tested.** They are gain, seats filled, leave full, spare bags and
+  each boat's own empty seats. So is the fact that there's just one steady state, which makes it the
+  long run however the day began.
+- **It's only tested that a search misses no better rule.** The tests compare it with listing every
+  rule. The reasons for leaving rules out are only proved for one move at a time: the next move is
+  the same with any `max_people` that admits the same types, or any `max_passes` that nobody has
+  reached, and it never calls a party forward if boats always have room for all types or for none.
+  It's also only tested that somebody can step ahead on any other stand, and that a search stays
+  within your window and goes in the order that wins ties.
+- **It's only tested that two runs agree.** A row's rule is recommended when you make that row's
+  limit your own, a found rule has the same figures when you list it, and a type's limits change no
+  rule's figures.
+- **The sizes above are only tested.** That covers which stands are solved, the window that a
+  refusal names, that a dropped rule costs little, and that the counts keep up with the real time
+  and memory.
+- **It's only tested that a run finishes without a crash.** That includes that the solver finds an
+  answer, and that strict order passes nobody and so is always acceptable.
 
 The boarding, the figures and the choice are also compared with cases done by hand, and with a
 separate plain model on generated stands.
+
+To check all of this, run `stet prove --thorough` and `stet test --thorough --scripts`. The tests of
+the whole command are in src/command/, by subject, and the scripts in test/ run the built program on
+large stands. The script slow/sizes.sh tries the sizes in full, and isn't part of `stet test`.

@@ -1,5 +1,5 @@
 #!/bin/sh
-# Nobody could step ahead on these ferries, where strict order alone takes much of a search's budget.
+# Nobody could step ahead on these ferries, where strict order takes much of a search's budget.
 . "$(dirname "$0")/helpers.sh"
 
 # Takes the number of sizes of party, the bags of each party, and the ferry's seats and bags.

@@ -29,42 +29,29 @@ None.
 
 ## Other rules that a user would notice
 
-- The limit on passes is on the most times that any one party can be passed, in the worst line that
-  could ever form. Each party that steps ahead is one pass, even if two do so for the same boat.
-- A party is rejected only if no boat can carry it. One that fits just the larger boats waits for
-  one of those.
-- Boats come in turn, in the order listed.
-- Between rules that leave exactly as many seats empty, the one with the milder worst case wins,
-  and then the one listed first. So a rule that gains nothing loses to strict order. Found rules
-  come after the listed ones: the smaller window, `first` before `largest`, the lower `max_people`,
-  the lower `max_passes`. Leaving a number out comes last, so a found rule always has both.
+- A rule's worst case covers the first boats of the day too, and not just the long run. Each party
+  that steps ahead is one pass, even if two do so for the same boat.
+- A party that fits just the larger boats waits for one of those. A boat that nobody in view may
+  board leaves empty, and counts toward the figures.
+- Of two parties that are as large, `"largest"` calls the earlier.
 - Any gain wins, however small. If it would print as 0.0000, the recommendation says "less than
   0.0001".
-- Of two parties that are as large, `"largest"` calls the earlier.
-- The worst case covers the first boats of the day too, and not just the long run.
-- A boat that nobody in view may board leaves empty, and counts toward the figures.
+- If listed rules tie even on their worst cases, the one listed first wins. Among found rules, it's
+  the smaller window, then `first` before `largest`, the lower `max_people` and the lower
+  `max_passes`. Leaving a number out comes last, so a found rule always has both.
+- A listed rule that isn't acceptable is still measured, so it can get the stand refused as too
+  large. Its reason names the first type of party that's over a limit, and passes are looked at for
+  all types before chances. A found rule is never called "Not acceptable".
+- A chance is compared with the limit exactly. Where it's given as a reason, it has the fewest
+  places, two or more, at which it rounds to more than the limit. The limit and the tables keep two.
 - Decimals are rounded to the nearest, with a tie going to the even digit. A loss keeps its minus
   sign even if it rounds to zero.
 - The "Exactly" column is left out if any of its fractions has more than 24 characters.
-- A listed rule that isn't acceptable is still measured. Its reason names the first type of party
-  that's over a limit, and gives the limit that applies to that type. Passes are looked at for all
-  types before chances. A found rule is never called "Not acceptable".
-- The tables of limits only vary the operator's limits. A type's own numbers hold in every row.
 - With `--exact`, each found rule that the report names gets one block, after the listed rules, in
   the order first named.
-- A chance is compared with the limit exactly. Where it's given as a reason, it has the fewest
-  places, two or more, at which it rounds to more than the limit. The limit and the tables keep two.
-- Names can't repeat among the parties, the boats or the rules, whatever their case, and "strict
-  order" is taken. They can't be blank or have control characters.
-- With a search, a rule's name that begins with "found:", in any case, is taken too. Spaces before
-  it don't help, since names are compared without those at either end.
-- Names that only look alike are different names, such as two that differ by a zero-width space.
-- Each listed rule has the whole of the limits to itself, so a stand with many large rules can take
-  longer than a minute. A rule that's too large refuses the stand even if it could never be
-  recommended.
-- The search comes after the listed rules, and has one limit for all of its work. Its refusal names
-  the largest search window of 2 or more that would be solved, if there is one.
-- A limit on chance never saves a search any work, even at 0%. Only the limits on passes do.
+- A name can't be blank, have control characters, or repeat among the parties, the boats or the
+  rules. A rule can't be named "strict order" or, with a search, begin with "found:". Names are
+  compared without their case or the spaces at either end, but two that only look alike are
+  different, such as two that differ by a zero-width space.
 - An unknown field in the input is an error, so that a misspelled limit isn't ignored.
 - In a type's `allowed`, a number that's `null` is left out, so the type is held to the operator's.
-- A share is at least 1, and the shares have to add up to less than 2^63.

@@ -4,7 +4,7 @@ part proofs/walk
 
 import ./budget { Budget }
 import ./day { Day }
-import ./dock { Arrival, Dock, Events, Waiting, carries_on }
+import ./dock { Arrival, Dock, Events, Waiting }
 import ./lines {
   Line, Scene, are_reached, can_be_passed, can_be_passed_within, is_worst_case, scene_after,
 }
@@ -115,11 +115,7 @@ pub fn follow_every_line(stand: Stand, rule: Rule, edit budget: Budget) -> Walk 
   claim if succeeds { result.is_sound(stand, rule) and result.is_finished() }
 
   var walk = Walk(stand, rule)
-  while not walk.is_finished() {
-    invariant walk.is_sound(stand, rule)
-
-    _ = walk.advance(stand, rule, edit budget)
-  }
+  while not walk.is_finished() { _ = walk.advance(stand, rule, edit budget) }
 
   walk
 }

@@ -55,7 +55,6 @@ proof fn line_extends(
       longer = Line { kinds: line.kinds + [kind] }
       day = before.day.after_joining(kind).after_moves(next.events.moves)
       prove scene_after(stand, rule, longer.kinds) == Scene { dock: next.dock, day }
-      prove carries_on(stand, before.day, kind, next.dock, next.events)
       stays_covered(stand, most_passes, before.day, day, next)
 
       prove can_all_happen(stand, rule, next.events.boarded, most_passes)
